@@ -5,7 +5,9 @@ import json { Json }
 import keys
 import sql { Row }
 import server/auth
-import server/http
+import server/db { Tx }
+import server/http { SignedIn }
+import server/row
 import server/row_ids
 import server/tables
 import server/verbs
@@ -22,15 +24,55 @@ expect manager_rank == Int(Role.manager)
 
 pub type Manager = verbs.HasRole<Text, manager_rank>
 
-const admin_id: Str = "1"
+// The first migration of accounts adds this one, which is a manager's.
+pub const admin_id = 1
 
+data Identity is Row { id: Int, role: Role, workshop_id: Int? }
+
+// The admin's token is a setting. Every other is stored, as its hash.
 pub fn sign_in(request: http.SignInRequest, admin_token: keys.Key) -> auth.SignIn<Text> {
   proof = auth.verify_key("ADMIN_TOKEN", request.bearer(), admin_token) catch e {
     return auth.key_unavailable(e)
   }
 
-  auth.by_proof_lookup(proof, _ => :found(copy admin_id, manager_rank))
+  if proof is not none {
+    return auth.by_proof_lookup(proof, _ => :found("{admin_id}", manager_rank))
+  }
+
+  auth.by_hash(request.bearer(), hash => {
+    owner = Accounts.whole().find_by_token<Identity>("token_hash", hash) else return :unknown
+    :found("{owner.id}", Int(owner.role))
+  })
 }
+
+// Anyone who has signed in. `workshop_id` is none for the mill's own people, who see every
+// workshop.
+pub check User { pub readonly account_id: Int, workshop_id: Int? }
+
+pub User is verbs.Caller<Text> {
+  checks = ["workshop"]
+
+  fn admit(take by: SignedIn<Text>, _given: (), edit tx: Tx) -> User {
+    identity = row.required(tx.find<Identity>(Accounts.rows(), account_id_of(by.id)))
+    User { account_id: identity.id, workshop_id: identity.workshop_id }
+  }
+}
+
+pub fn account_id_of(caller_id: Str) -> Int {
+  caller_id.to_int() else panic("sign_in names each caller by their account's id")
+}
+
+// ## Accounts
+
+pub type Accounts {}
+Accounts is tables.Shared { name = "account" }
+
+pub Accounts is row_ids.Table {
+  Key = Int
+  fn column() -> row_ids.Column { Accounts.whole().ids_in("id") }
+}
+
+pub fn accounts_to_manage(_: Manager) -> sql.Writable<Accounts, sql.Everyone> { Accounts.rows() }
 
 // ## Workshops
 
@@ -43,3 +85,8 @@ pub Workshops is row_ids.Table {
 }
 
 pub fn workshops_to_manage(_: Manager) -> sql.Writable<Workshops, sql.Everyone> { Workshops.rows() }
+
+pub fn visible_workshops(user: User) -> sql.Rows<Workshops> {
+  id = user.workshop_id else return Workshops.rows().read_only()
+  Workshops.rows().where("id = {id}").read_only()
+}

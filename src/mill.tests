@@ -23,6 +23,18 @@ fn with_token(name: Str, token: Str) -> TestClient {
 
 pub fn admin() -> TestClient { with_token("admin", admin_token) }
 
-pub fn add_workshop(name: Str) -> Int {
-  admin().post("/workshops", json.object().put("name", name).finish()).int_at("id")
+fn sign_up(name: Str, role: Str, workshop_id: Int?) -> TestClient {
+  body = json.object().put("name", name).put("role", role).put("workshop_id", workshop_id).finish()
+  id = admin().post("/accounts", body).int_at("id")
+  with_token(name, admin().post("/accounts/{id}/token", "").text_at("token"))
+}
+
+pub fn clerk() -> TestClient { sign_up("clerk", "clerk", none) }
+
+pub data Subcontractor { id: Int, client: TestClient }
+
+// Adds a workshop, and an account for it.
+pub fn workshop(name: Str) -> Subcontractor {
+  id = admin().post("/workshops", json.object().put("name", name).finish()).int_at("id")
+  Subcontractor { id, client: sign_up(name, "workshop", id) }
 }

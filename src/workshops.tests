@@ -7,9 +7,17 @@ with Keys, keys.KeyChecks = mill.fake_keys()
 
 test "a workshop needs a name of its own" {
   with_server(() => {
-    expect mill.add_workshop("Dyers") == 1
+    expect mill.workshop("Dyers").id == 1
     expect admin().post("/workshops", `{"name":"Dyers"}`).text_at("code") == "name_taken"
     expect admin().post("/workshops", `{"name":" "}`).status() == 400
     expect anonymous().post("/workshops", `{"name":"Knitters"}`).status() == 401
+  })
+}
+
+test "a clerk sees every workshop, and a workshop only itself" {
+  with_server(() => {
+    (_, knitter) = (mill.workshop("Dyers"), mill.workshop("Knitters").client)
+    expect mill.clerk().get("/workshops").int_at("items.size") == 2
+    expect knitter.get("/workshops").json_at("items") == `[{"id":2,"name":"Knitters"}]`
   })
 }
