@@ -53,13 +53,26 @@ pub User is verbs.Caller<Text> {
   checks = ["workshop"]
 
   fn admit(take by: SignedIn<Text>, _given: (), edit tx: Tx) -> User {
-    identity = row.required(tx.find<Identity>(Accounts.rows(), account_id_of(by.id)))
-    User { account_id: identity.id, workshop_id: identity.workshop_id }
+    look_up_user(edit tx, by.id)
   }
 }
 
-pub fn account_id_of(caller_id: Str) -> Int {
-  caller_id.to_int() else panic("sign_in names each caller by their account's id")
+// A clerk or a manager.
+pub check Clerk { pub readonly user: User }
+
+pub Clerk is verbs.Caller<Text> {
+  checks = ["clerk"]
+  role = Int(Role.clerk)
+
+  fn admit(take by: SignedIn<Text>, _given: (), edit tx: Tx) -> Clerk {
+    Clerk { user: look_up_user(edit tx, by.id) }
+  }
+}
+
+fn look_up_user(edit tx: Tx, caller_id: Str) -> User {
+  id = caller_id.to_int() else panic("sign_in names each caller by their account's id")
+  identity = row.required(tx.find<Identity>(Accounts.rows(), id))
+  User { account_id: identity.id, workshop_id: identity.workshop_id }
 }
 
 // ## Accounts
@@ -89,4 +102,32 @@ pub fn workshops_to_manage(_: Manager) -> sql.Writable<Workshops, sql.Everyone> 
 pub fn visible_workshops(user: User) -> sql.Rows<Workshops> {
   id = user.workshop_id else return Workshops.rows().read_only()
   Workshops.rows().where("id = {id}").read_only()
+}
+
+// ## Allowances
+
+pub type Allowances {}
+Allowances is tables.Shared { name = "allowance" }
+
+pub fn allowances() -> sql.Rows<Allowances> { Allowances.rows().read_only() }
+
+pub fn allowances_to_manage(_: Manager) -> sql.Writable<Allowances, sql.Everyone> {
+  Allowances.rows()
+}
+
+// ## Jobs
+
+pub type Jobs {}
+Jobs is tables.Shared { name = "job" }
+
+pub Jobs is row_ids.Table {
+  Key = Int
+  fn column() -> row_ids.Column { Jobs.whole().ids_in("id") }
+}
+
+pub fn jobs_to_open(_: Clerk) -> sql.Writable<Jobs, sql.Everyone> { Jobs.rows() }
+
+pub fn visible_jobs(user: User) -> sql.Rows<Jobs> {
+  id = user.workshop_id else return Jobs.rows().read_only()
+  Jobs.rows().where("workshop_id = {id}").read_only()
 }

@@ -1,5 +1,6 @@
 // The tables, and the rules that the database keeps whichever route writes to it.
 import server/db
+import server/db_rules
 import server/idempotency_sql
 
 pub type Migrations {}
@@ -28,5 +29,27 @@ pub Migrations is db.Schema {
         insert into account (name, role) values ('admin', 'manager')
         """,
     ),
+    db.step(
+      "create_allowance",
+      """
+        create table allowance (
+          process text primary key,
+          allowance_percent numeric(5, 2) not null check (allowance_percent between 0 and 100))
+        """,
+    ),
+    db.step(
+      "create_job",
+      """
+        create table job (
+          id bigserial primary key,
+          workshop_id bigint not null references workshop,
+          process text not null,
+          yarn text not null,
+          allowance_percent numeric(5, 2) not null check (allowance_percent between 0 and 100),
+          price_per_dry_kg numeric(10, 2) not null check (price_per_dry_kg between 0 and 10000000));
+        create index job_by_workshop on job (workshop_id, id)
+        """,
+    ),
+    db_rules.on_update("job_is_final", "job", "false"),
   ]
 }

@@ -10,12 +10,16 @@ import server/db { Db }
 import server/http
 import ./access { Role }
 import ./database
+import ./jobs
+import ./processes
 import ./accounts
 import ./workshops
 
 fn add_routes(edit router: http.Router<Text>) {
   workshops.add_routes(edit router)
   accounts.add_routes(edit router)
+  processes.add_routes(edit router)
+  jobs.add_routes(edit router)
   router.health("/healthz", () => true)
 }
 

@@ -2,6 +2,7 @@
 // simulated network and a clock that starts on 2027-03-01.
 import json
 import keys { FakeKeys }
+import sql
 import server/db { Schema }
 import server/scenarios { TestClient, as_user }
 import server/test_db
@@ -37,4 +38,30 @@ pub data Subcontractor { id: Int, client: TestClient }
 pub fn workshop(name: Str) -> Subcontractor {
   id = admin().post("/workshops", json.object().put("name", name).finish()).int_at("id")
   Subcontractor { id, client: sign_up(name, "workshop", id) }
+}
+
+pub data OpenJob { id: Int, clerk: TestClient, workshop: Subcontractor }
+
+// Opens a job at a new workshop. It may lose 2%, and a dry gram costs 0.15.
+pub fn knitting_job(name: Str = "Knitters") -> OpenJob {
+  _ = admin().put("/processes/knitting", `{"allowance_percent":2}`)
+  (opener, knitter) = (clerk(), workshop(name))
+  body = json.object()
+    .put("workshop_id", knitter.id)
+    .put("process", "knitting")
+    .put("yarn", "2/28 for {name}")
+    .put("price_per_dry_kg", 150)
+    .finish()
+  OpenJob { id: opener.post("/jobs", body).int_at("id"), clerk: opener, workshop: knitter }
+}
+
+// Sends a write that no route should make straight to the database.
+pub fn database_refuses(write: Sql, rule: Str) -> Bool {
+  with db.Pool = db.new_pool(), db.Db = test_db.of_scene() {
+    db.transaction(tx => tx.execute(db.unchecked(write))) catch e {
+      return e.operator_message().contains(rule)
+    }
+  }
+
+  false
 }

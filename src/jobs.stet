@@ -1,0 +1,48 @@
+// A job is one process, done on one yarn by one workshop.
+import error
+import json { Json }
+import sql { Row }
+import server/db { Page, Tx }
+import server/http { Created }
+import server/row
+import server/row_ids { Id }
+import server/verbs { Verbs }
+import ./access { Clerk, Jobs, User }
+import ./inputs { Name, Paging }
+import ./processes { Process }
+import ./settlement { Price, Terms }
+import ./workshops { Workshop }
+
+pub fn add_routes(edit router: http.Router<Text>) {
+  router.query("GET /jobs", list_jobs)
+  router.change("POST /jobs", open_job)
+}
+
+pub data Job { id: Id<Jobs>, workshop_id: Int, process: Process, yarn: Text, terms: Terms }
+pub Job is Json
+pub Job is Row
+
+data Filter is http.Query { workshop_id: Int? = none }
+
+fn list_jobs(user: User, edit tx: Tx, filter: Filter, paging: Paging) -> Page<Job> {
+  var rows = access.visible_jobs(user)
+  if filter.workshop_id is some(id) { rows = rows.where("workshop_id = {id}") }
+  tx.page<Job>(rows, "id", paging.page())
+}
+
+data NewJob is Json { workshop_id: Int, process: Process, yarn: Name, price_per_dry_kg: Price }
+
+// The job takes a copy of its process's allowance, so a later change can't alter what was agreed.
+fn open_job(clerk: Clerk, edit tx: Tx, new: NewJob) -> Created<Job> {
+  workshop = error.found(tx.find<Workshop>(access.visible_workshops(clerk.user), new.workshop_id))
+  allowance = processes.allowance_for(edit tx, new.process) else fail error.conflict(
+    "a manager has to set the allowance for {new.process} first",
+    code: "no_allowance",
+  )
+
+  Created(row.required(tx.execute_one<Job>("""
+    insert into {access.jobs_to_open(clerk)} (workshop_id, process, yarn, allowance_percent, price_per_dry_kg)
+    values ({workshop.id}, {new.process}, {new.yarn}, {allowance}, {new.price_per_dry_kg})
+    returning *
+    """)))
+}
