@@ -131,3 +131,15 @@ pub fn visible_jobs(user: User) -> sql.Rows<Jobs> {
   id = user.workshop_id else return Jobs.rows().read_only()
   Jobs.rows().where("workshop_id = {id}").read_only()
 }
+
+// ## What's booked on a job
+// Whoever sees a job sees these, but only a clerk writes them.
+
+pub type Weighings {}
+Weighings is tables.Shared { name = "weighing" }
+
+pub fn weighings_to_book(_: Clerk) -> sql.Writable<Weighings, sql.Everyone> { Weighings.rows() }
+
+pub fn visible_weighings(user: User) -> sql.Rows<Weighings> {
+  Weighings.rows().where("job_id in (select job.id from {visible_jobs(user)})").read_only()
+}

@@ -51,5 +51,23 @@ pub Migrations is db.Schema {
         """,
     ),
     db_rules.on_update("job_is_final", "job", "false"),
+    db.step(
+      "create_weighing",
+      """
+        create table weighing (
+          id bigserial primary key,
+          job_id bigint not null references job,
+          kind text not null,
+          gross_grams bigint not null check (gross_grams <= 10000000),
+          packaging_grams bigint not null check (packaging_grams >= 0),
+          moisture_percent numeric(4, 2) not null check (moisture_percent >= 0),
+          weighed_on date not null,
+          booked_on date not null,
+          booked_by bigint not null references account,
+          check (packaging_grams < gross_grams));
+        create index weighing_by_job on weighing (job_id)
+        """,
+    ),
+    db_rules.on_delete("weighing_is_kept", "weighing", "false"),
   ]
 }

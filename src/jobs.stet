@@ -1,5 +1,6 @@
 // A job is one process, done on one yarn by one workshop.
 import error
+import format { Flat }
 import json { Json }
 import sql { Row }
 import server/db { Page, Tx }
@@ -8,6 +9,8 @@ import server/row
 import server/row_ids { Id }
 import server/verbs { Verbs }
 import ./access { Clerk, Jobs, User }
+import ./balance { Balance }
+import ./book { Book, Entry, EntryView }
 import ./inputs { Name, Paging }
 import ./processes { Process }
 import ./settlement { Price, Terms }
@@ -16,11 +19,25 @@ import ./workshops { Workshop }
 pub fn add_routes(edit router: http.Router<Text>) {
   router.query("GET /jobs", list_jobs)
   router.change("POST /jobs", open_job)
+  router.query("GET /jobs/:id", show_job)
 }
 
 pub data Job { id: Id<Jobs>, workshop_id: Int, process: Process, yarn: Text, terms: Terms }
 pub Job is Json
 pub Job is Row
+
+// Another workshop's job gets 404, as if it didn't exist.
+pub fn find(edit tx: Tx, user: User, id: Int) -> Job {
+  error.found(tx.find<Job>(access.visible_jobs(user), id))
+}
+
+pub fn load_book(edit tx: Tx, user: User, job: Job) -> Book {
+  Book {
+    entries: tx.all<Entry>(
+      "select * from {access.visible_weighings(user)} where job_id = {job.id} order by id"
+    ),
+  }
+}
 
 data Filter is http.Query { workshop_id: Int? = none }
 
@@ -45,4 +62,16 @@ fn open_job(clerk: Clerk, edit tx: Tx, new: NewJob) -> Created<Job> {
     values ({workshop.id}, {new.process}, {new.yarn}, {allowance}, {new.price_per_dry_kg})
     returning *
     """)))
+}
+
+data JobDetail is Json { job: Flat<Job>, balance: Balance, weighings: List<EntryView> }
+
+fn show_job(user: User, edit tx: Tx, id: Int) -> JobDetail {
+  job = find(edit tx, user, id)
+  booked = load_book(edit tx, user, job)
+  JobDetail {
+    job: Flat(job),
+    balance: booked.balance(),
+    weighings: booked.entries.map(entry => entry.view()),
+  }
 }

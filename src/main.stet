@@ -9,7 +9,9 @@ import server/config
 import server/db { Db }
 import server/http
 import ./access { Role }
+import ./calendar
 import ./database
+import ./scales
 import ./jobs
 import ./processes
 import ./accounts
@@ -20,6 +22,7 @@ fn add_routes(edit router: http.Router<Text>) {
   accounts.add_routes(edit router)
   processes.add_routes(edit router)
   jobs.add_routes(edit router)
+  scales.add_routes(edit router)
   router.health("/healthz", () => true)
 }
 
@@ -33,6 +36,7 @@ pub fn main() {
     fail config.invalid("ADMIN_TOKEN", "it's under 16 bytes, so it could be guessed")
   }
 
+  mill_zone = calendar.zone_from_settings()
   http_config = http.Config { max_body: 65_536, staff_role: Int(Role.clerk) }
 
   // Check the settings first, since a migration can't be undone.
@@ -46,7 +50,7 @@ pub fn main() {
   // Up to four cores serve requests. They share what's created above, and the database's
   // connections. Each has its own copy of anything that's created inside this call.
   cores.each(config.core_count(port), _ => {
-    with Db = opened {
+    with Db = opened, settings.Given = settings.give(mill_zone) {
       http.serve(
         host,
         port,

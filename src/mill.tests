@@ -4,7 +4,7 @@ import json
 import keys { FakeKeys }
 import sql
 import server/db { Schema }
-import server/scenarios { TestClient, as_user }
+import server/scenarios { Reply, TestClient, as_user }
 import server/test_db
 import ./database
 import ./main
@@ -54,6 +54,18 @@ pub fn knitting_job(name: Str = "Knitters") -> OpenJob {
     .finish()
   OpenJob { id: opener.post("/jobs", body).int_at("id"), clerk: opener, workshop: knitter }
 }
+
+// The body of a weighing, with 400 grams of packaging on top of `net_grams`.
+pub fn reading(net_grams: Int, moisture: Str = "0", on: Str? = none) -> Text {
+  """
+    \{"gross_grams":{net_grams + 400},"packaging_grams":400,
+    "moisture_percent":{moisture},"weighed_on":{json.encode(on)}\}
+    """
+}
+
+pub fn OpenJob.show(self) -> Reply { @workshop.client.get("/jobs/{@id}") }
+
+pub fn OpenJob.dispatch(self, body: Str) -> Reply { @clerk.post("/jobs/{@id}/dispatches", body) }
 
 // Sends a write that no route should make straight to the database.
 pub fn database_refuses(write: Sql, rule: Str) -> Bool {
