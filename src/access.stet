@@ -143,3 +143,25 @@ pub fn weighings_to_book(_: Clerk) -> sql.Writable<Weighings, sql.Everyone> { We
 pub fn visible_weighings(user: User) -> sql.Rows<Weighings> {
   Weighings.rows().where("job_id in (select job.id from {visible_jobs(user)})").read_only()
 }
+
+// ## Reports
+
+pub type Reports {}
+
+Reports is tables.Shared {
+  name = "report"
+  fixed = ["job_id", "kind"]
+}
+
+pub Reports is row_ids.Table {
+  Key = Int
+  fn column() -> row_ids.Column { Reports.whole().ids_in("id") }
+}
+
+pub fn reports_to_decide(_: Clerk) -> sql.Writable<Reports, sql.Everyone> { Reports.rows() }
+
+pub fn reports_to_file(user: User) -> sql.Writable<Reports, sql.Everyone> {
+  Reports.rows().restrict_to("job_id in (select job.id from {visible_jobs(user)})")
+}
+
+pub fn visible_reports(user: User) -> sql.Rows<Reports> { reports_to_file(user).read_only() }

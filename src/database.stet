@@ -69,5 +69,23 @@ pub Migrations is db.Schema {
         """,
     ),
     db_rules.on_delete("weighing_is_kept", "weighing", "false"),
+    db.step(
+      "create_report",
+      """
+        create table report (
+          id bigserial primary key,
+          job_id bigint not null references job,
+          kind text not null check (kind <> 'dispatch'),
+          panel_count bigint,
+          reported_grams bigint,
+          note text,
+          reported_on date not null,
+          reported_by bigint not null references account,
+          status text not null,
+          rejection_reason text,
+          unique (job_id, id));
+        create index report_by_status on report (status, job_id)
+        """,
+    ),
   ]
 }

@@ -11,6 +11,7 @@ import server/http
 import ./access { Role }
 import ./calendar
 import ./database
+import ./reports
 import ./scales
 import ./jobs
 import ./processes
@@ -23,6 +24,7 @@ fn add_routes(edit router: http.Router<Text>) {
   processes.add_routes(edit router)
   jobs.add_routes(edit router)
   scales.add_routes(edit router)
+  reports.add_routes(edit router)
   router.health("/healthz", () => true)
 }
 

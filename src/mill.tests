@@ -67,6 +67,12 @@ pub fn OpenJob.show(self) -> Reply { @workshop.client.get("/jobs/{@id}") }
 
 pub fn OpenJob.dispatch(self, body: Str) -> Reply { @clerk.post("/jobs/{@id}/dispatches", body) }
 
+pub fn OpenJob.report(self, kind: Str) -> Reply {
+  panel_count: Int? = if kind == "panels" { 10 } else { none }
+  body = json.object().put("kind", kind).put("panel_count", panel_count).finish()
+  @workshop.client.post("/jobs/{@id}/reports", body)
+}
+
 // Sends a write that no route should make straight to the database.
 pub fn database_refuses(write: Sql, rule: Str) -> Bool {
   with db.Pool = db.new_pool(), db.Db = test_db.of_scene() {
