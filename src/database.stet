@@ -87,5 +87,15 @@ pub Migrations is db.Schema {
         create index report_by_status on report (status, job_id)
         """,
     ),
+    db.step(
+      "weigh_reports",
+      """
+        alter table weighing
+          add column report_id bigint,
+          add foreign key (job_id, report_id) references report (job_id, id),
+          add check ((kind = 'dispatch') = (report_id is null));
+        create unique index report_weighed_once on weighing (report_id)
+        """,
+    ),
   ]
 }

@@ -10,7 +10,7 @@ import server/row_ids { Id }
 import server/verbs { Verbs }
 import ./access { Clerk, Jobs, User }
 import ./balance { Balance }
-import ./book { Book, Entry, EntryView }
+import ./book { Book, DispatchView, Entry, EntryView }
 import ./inputs { Name, Paging }
 import ./processes { Process }
 import ./settlement { Price, Terms }
@@ -64,7 +64,12 @@ fn open_job(clerk: Clerk, edit tx: Tx, new: NewJob) -> Created<Job> {
     """)))
 }
 
-data JobDetail is Json { job: Flat<Job>, balance: Balance, weighings: List<EntryView> }
+data JobDetail is Json {
+  job: Flat<Job>,
+  balance: Balance,
+  dispatches: List<DispatchView>,
+  weighings: List<EntryView>,
+}
 
 fn show_job(user: User, edit tx: Tx, id: Int) -> JobDetail {
   job = find(edit tx, user, id)
@@ -72,6 +77,7 @@ fn show_job(user: User, edit tx: Tx, id: Int) -> JobDetail {
   JobDetail {
     job: Flat(job),
     balance: booked.balance(),
+    dispatches: booked.dispatches(),
     weighings: booked.entries.map(entry => entry.view()),
   }
 }

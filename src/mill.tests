@@ -73,6 +73,11 @@ pub fn OpenJob.report(self, kind: Str) -> Reply {
   @workshop.client.post("/jobs/{@id}/reports", body)
 }
 
+// The workshop reports something, and the clerk weighs it.
+pub fn OpenJob.bring_back(self, kind: Str, body: Str) -> Reply {
+  @clerk.post("/reports/{@report(kind).int_at("id")}/weigh", body)
+}
+
 // Sends a write that no route should make straight to the database.
 pub fn database_refuses(write: Sql, rule: Str) -> Bool {
   with db.Pool = db.new_pool(), db.Db = test_db.of_scene() {

@@ -1,5 +1,6 @@
 // Clerks weigh what leaves the mill and what comes back.
 import error
+import format { Flat }
 import json { Json }
 import time { Date }
 import server/db { Tx }
@@ -7,13 +8,15 @@ import server/http { Created }
 import server/row
 import server/verbs { Verbs }
 import ./access { Clerk }
-import ./book { Entry, EntryView }
+import ./book { Book, Entry, EntryView }
 import ./calendar
 import ./jobs { Job }
+import ./reports { Report }
 import ./weighing { Grams, Kind, Moisture }
 
 pub fn add_routes(edit router: http.Router<Text>) {
   router.change("POST /jobs/:id/dispatches", weigh_dispatch)
+  router.change("POST /reports/:id/weigh", weigh_return)
 }
 
 data Reading is Json {
@@ -25,10 +28,38 @@ data Reading is Json {
 
 fn weigh_dispatch(clerk: Clerk, edit tx: Tx, id: Int, reading: Reading) -> Created<EntryView> {
   job = jobs.find(edit tx, clerk.user, id)
-  Created(add_entry(edit tx, clerk, job, :dispatch, reading).view())
+  Created(add_entry(edit tx, clerk, job, none, reading).view())
 }
 
-fn add_entry(edit tx: Tx, clerk: Clerk, job: Job, kind: Kind, reading: Reading) -> Entry {
+data ReturnReading is Json { reading: Flat<Reading>, accept_surplus: Bool = false }
+
+fn weigh_return(clerk: Clerk, edit tx: Tx, id: Int, new: ReturnReading) -> Created<EntryView> {
+  report = reports.find_pending(edit tx, clerk.user, id)
+  job = jobs.find(edit tx, clerk.user, report.job_id)
+  earlier = jobs.load_book(edit tx, clerk.user, job)
+  entry = add_entry(edit tx, clerk, job, report, new.reading.value)
+  if not new.accept_surplus { refuse_surplus(earlier, entry.dry_grams()) }
+
+  tx.save(access.reports_to_decide(clerk), report, Report { ..report, status: :weighed })
+  Created(entry.view())
+}
+
+// More than the workshop holds is usually a slip, or another job's yarn, and would hide a real
+// loss. But rounding alone can add a gram for each weighing.
+fn refuse_surplus(earlier: Book, dry_grams: Int) {
+  balance = earlier.balance()
+  rounding = earlier.counted().size + 1
+  if dry_grams > balance.held + rounding {
+    fail error.conflict(
+      "that's {dry_grams} dry grams, and only {balance.held} are held",
+      code: "more_than_held",
+    )
+  }
+}
+
+// An entry with no report is a dispatch.
+fn add_entry(edit tx: Tx, clerk: Clerk, job: Job, report: Report?, reading: Reading) -> Entry {
+  kind = report?.kind else Kind.dispatch
   today = calendar.today()
   weighed_on = reading.weighed_on else today
   error.check(weighed_on <= today, "weighed_on can't be in the future")
@@ -39,10 +70,10 @@ fn add_entry(edit tx: Tx, clerk: Clerk, job: Job, kind: Kind, reading: Reading) 
 
   row.required(tx.execute_one<Entry>("""
     insert into {access.weighings_to_book(clerk)}
-      (job_id, kind, gross_grams, packaging_grams, moisture_percent,
+      (job_id, report_id, kind, gross_grams, packaging_grams, moisture_percent,
        weighed_on, booked_on, booked_by)
     values
-      ({job.id}, {kind}, {reading.gross_grams}, {reading.packaging_grams},
+      ({job.id}, {report?.id}, {kind}, {reading.gross_grams}, {reading.packaging_grams},
        {reading.moisture_percent}, {weighed_on}, {today}, {clerk.user.account_id})
     returning *
     """))

@@ -1,4 +1,5 @@
 import keys
+import tasks
 import server/scenarios { kill, move_clock, start }
 import ./mill { reading, with_server }
 
@@ -53,5 +54,51 @@ test "a retry doesn't book a dispatch twice, even if a reply is lost" {
     _ = simulate(only: [:lost_reply], () => retried.dispatch(reading(1000)))
     expect retried.dispatch(reading(1000)).status() == 201
     expect job.show().int_at("balance.sent") == 1000
+  })
+}
+
+test "a partial return goes to the oldest dispatch, even if that was entered last" {
+  with_server(() => {
+    job = mill.knitting_job()
+    _ = job.dispatch(reading(2000))
+    _ = job.dispatch(reading(500))
+    _ = job.dispatch(reading(1000, on: "2027-02-20"))
+    expect job.bring_back("panels", reading(1500, "20")).int_at("dry_grams") == 1200
+    expect job.bring_back("waste", reading(50)).status() == 201
+
+    shown = job.show()
+    expect shown.json_at("balance")
+      == `{"sent":3500,"returned":1200,"held":2250,"waste":50,"lost":0,"surplus":0}`
+    expect shown.json_at("dispatches.0")
+      == `{"weighing_id":3,"sent":1000,"held":0,"returns":[{"weighing_id":4,"dry_grams":1000}]}`
+    expect shown.json_at("dispatches.1.returns")
+      == `[{"weighing_id":4,"dry_grams":200},{"weighing_id":5,"dry_grams":50}]`
+    expect shown.json_at("dispatches.2") == `{"weighing_id":2,"sent":500,"held":500,"returns":[]}`
+  })
+}
+
+test "a clerk has to confirm a return of more than is held, unless rounding explains it" {
+  with_server(() => {
+    job = mill.knitting_job()
+    _ = job.dispatch(reading(1001, "12.5"))
+    expect job.bring_back("leftover_yarn", reading(1001, "12.5")).status() == 201
+    expect job.bring_back("waste", reading(20)).text_at("code") == "more_than_held"
+    expect job.show().int_at("balance.surplus") == 1
+
+    confirmed = `{"gross_grams":20,"packaging_grams":0,"moisture_percent":0,"accept_surplus":true}`
+    expect job.workshop.client.post("/reports/2/weigh", confirmed).status() == 403
+    expect job.clerk.post("/reports/2/weigh", confirmed).status() == 201
+    expect job.show().int_at("balance.surplus") == 21
+  })
+}
+
+test "when two clerks weigh one report at once, it counts once" {
+  with_server(() => {
+    job = mill.knitting_job()
+    _ = job.dispatch(reading(1000))
+    (clerks, id) = ([job.clerk, mill.clerk()], job.report("panels").int_at("id"))
+    statuses = tasks.map_index(2, i => clerks[i].post("/reports/{id}/weigh", reading(300)).status())
+    expect statuses.sorted() == [201, 409]
+    expect job.show().int_at("balance.returned") == 300
   })
 }
