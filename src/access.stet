@@ -144,6 +144,15 @@ pub fn visible_weighings(user: User) -> sql.Rows<Weighings> {
   Weighings.rows().where("job_id in (select job.id from {visible_jobs(user)})").read_only()
 }
 
+pub type Closings {}
+Closings is tables.Shared { name = "closing" }
+
+pub fn closings_to_book(_: Clerk) -> sql.Writable<Closings, sql.Everyone> { Closings.rows() }
+
+pub fn visible_closings(user: User) -> sql.Rows<Closings> {
+  Closings.rows().where("job_id in (select job.id from {visible_jobs(user)})").read_only()
+}
+
 // ## Reports
 
 pub type Reports {}

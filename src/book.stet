@@ -5,6 +5,7 @@ import sql { Row }
 import time { Date }
 import ./balance { Balance }
 import ./oldest_first { Dispatches }
+import ./settlement { Settlement }
 import ./weighing { Weighing }
 
 // `weighed_on` is the clerk's date, which says which dispatch is oldest. `booked_on` is the day
@@ -29,7 +30,21 @@ pub fn Entry.dry_grams(self) -> Size { @weighing.value.dry_grams() }
 fn Entry.is_dispatch(self) -> Bool { @weighing.value.kind is :dispatch }
 pub fn Entry.view(self) -> EntryView { EntryView { entry: Flat(self), dry_grams: @dry_grams() } }
 
-pub data Book { entries: List<Entry> = [] }
+// A closing names no workshop, so it can only be charged to its job's.
+pub data Closing {
+  id: Int,
+  job_id: Int,
+  settlement: Flat<Settlement>,
+  booked_on: Date,
+  booked_by: Int,
+}
+
+pub Closing is Json
+pub Closing is Row
+
+pub data Book { entries: List<Entry> = [], closings: List<Closing> = [] }
+
+pub fn Book.is_closed(self) -> Bool { not @closings.is_empty() }
 
 // The entries that count, oldest first.
 pub fn Book.counted(self) -> List<Entry> {
@@ -38,12 +53,24 @@ pub fn Book.counted(self) -> List<Entry> {
 
 pub fn Book.weighings(self) -> List<Weighing> { @counted().map(entry => entry.weighing.value) }
 
-pub fn Book.balance(self) -> Balance { Balance.of(@weighings()) }
+pub fn Book.balance(self) -> Balance {
+  // Nothing is lost until the job closes, and nothing is held afterward.
+  claim if @is_closed() { result.held == 0 } else { result.lost == 0 }
+
+  open = Balance.of(@weighings())
+  if @is_closed() { open.closed() } else { open }
+}
 
 // The part of one return that's set against a dispatch.
 pub data Assigned is Json { weighing_id: Int, dry_grams: Int }
 
-pub data DispatchView is Json { weighing_id: Int, sent: Int, held: Int, returns: List<Assigned> }
+pub data DispatchView is Json {
+  weighing_id: Int,
+  sent: Int,
+  held: Int,
+  lost: Int,
+  returns: List<Assigned>,
+}
 
 // Returns each dispatch, oldest first, with what has come back of it.
 pub fn Book.dispatches(self) -> List<DispatchView> {
@@ -58,10 +85,12 @@ pub fn Book.dispatches(self) -> List<DispatchView> {
     }
   }
 
+  is_closed = @is_closed()
   List.filled_by(sent.size, at => DispatchView {
     weighing_id: sent[at].id,
     sent: sent[at].dry_grams(),
-    held: open.held[at],
+    held: if is_closed { 0 } else { open.held[at] },
+    lost: if is_closed { open.held[at] } else { 0 },
     returns: returns[at],
   })
 }

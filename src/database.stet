@@ -97,5 +97,26 @@ pub Migrations is db.Schema {
         create unique index report_weighed_once on weighing (report_id)
         """,
     ),
+    db.step(
+      "create_closing",
+      """
+        create table closing (
+          id bigserial primary key,
+          job_id bigint not null references job,
+          lost_grams bigint not null check (lost_grams >= 0),
+          allowed_grams bigint not null check (allowed_grams >= 0),
+          excess_grams bigint not null check (excess_grams >= 0),
+          charge numeric(19, 2) not null check (charge >= 0),
+          booked_on date not null,
+          booked_by bigint not null references account);
+        create unique index closed_once on closing (job_id)
+        """,
+    ),
+    db_rules.on_delete("closing_is_kept", "closing", "false"),
+    db_rules.on_insert(
+      "weighed_on_open_job",
+      "weighing",
+      "not exists (select 1 from closing where closing.job_id = new.job_id)",
+    ),
   ]
 }

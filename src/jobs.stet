@@ -10,10 +10,10 @@ import server/row_ids { Id }
 import server/verbs { Verbs }
 import ./access { Clerk, Jobs, User }
 import ./balance { Balance }
-import ./book { Book, DispatchView, Entry, EntryView }
+import ./book { Book, Closing, DispatchView, Entry, EntryView }
 import ./inputs { Name, Paging }
 import ./processes { Process }
-import ./settlement { Price, Terms }
+import ./settlement { Price, Settlement, Terms }
 import ./workshops { Workshop }
 
 pub fn add_routes(edit router: http.Router<Text>) {
@@ -31,19 +31,42 @@ pub fn find(edit tx: Tx, user: User, id: Int) -> Job {
   error.found(tx.find<Job>(access.visible_jobs(user), id))
 }
 
+pub fn find_open(edit tx: Tx, user: User, id: Int) -> Job {
+  job = find(edit tx, user, id)
+  if tx.one<Int>("select id from {closings_in_force(user)} where job_id = {id}") is not none {
+    fail error.conflict("that job is closed", code: "job_closed")
+  }
+
+  job
+}
+
+fn closings_in_force(user: User) -> sql.Rows<access.Closings> { access.visible_closings(user) }
+
 pub fn load_book(edit tx: Tx, user: User, job: Job) -> Book {
   Book {
     entries: tx.all<Entry>(
       "select * from {access.visible_weighings(user)} where job_id = {job.id} order by id"
     ),
+    closings: tx.all<Closing>(
+      "select * from {access.visible_closings(user)} where job_id = {job.id} order by id"
+    ),
   }
 }
 
-data Filter is http.Query { workshop_id: Int? = none }
+type Status = open | closed
+
+data Filter is http.Query { workshop_id: Int? = none, status: Status? = none }
 
 fn list_jobs(user: User, edit tx: Tx, filter: Filter, paging: Paging) -> Page<Job> {
   var rows = access.visible_jobs(user)
   if filter.workshop_id is some(id) { rows = rows.where("workshop_id = {id}") }
+  if filter.status is some(status) {
+    rows = rows.where("""
+      exists (select 1 from {closings_in_force(user)} where closing.job_id = job.id)
+        = {status is :closed}
+      """)
+  }
+
   tx.page<Job>(rows, "id", paging.page())
 }
 
@@ -66,9 +89,12 @@ fn open_job(clerk: Clerk, edit tx: Tx, new: NewJob) -> Created<Job> {
 
 data JobDetail is Json {
   job: Flat<Job>,
+  status: Status,
   balance: Balance,
+  if_closed_now: Settlement?,
   dispatches: List<DispatchView>,
   weighings: List<EntryView>,
+  closings: List<Closing>,
 }
 
 fn show_job(user: User, edit tx: Tx, id: Int) -> JobDetail {
@@ -76,8 +102,15 @@ fn show_job(user: User, edit tx: Tx, id: Int) -> JobDetail {
   booked = load_book(edit tx, user, job)
   JobDetail {
     job: Flat(job),
+    status: if booked.is_closed() { :closed } else { :open },
     balance: booked.balance(),
+    if_closed_now: if booked.is_closed() {
+      none
+    } else {
+      settlement.settle(booked.weighings(), job.terms)
+    },
     dispatches: booked.dispatches(),
     weighings: booked.entries.map(entry => entry.view()),
+    closings: booked.closings,
   }
 }

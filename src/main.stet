@@ -11,6 +11,7 @@ import server/http
 import ./access { Role }
 import ./calendar
 import ./database
+import ./closings
 import ./reports
 import ./scales
 import ./jobs
@@ -25,6 +26,7 @@ fn add_routes(edit router: http.Router<Text>) {
   jobs.add_routes(edit router)
   scales.add_routes(edit router)
   reports.add_routes(edit router)
+  closings.add_routes(edit router)
   router.health("/healthz", () => true)
 }
 

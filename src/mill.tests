@@ -78,6 +78,8 @@ pub fn OpenJob.bring_back(self, kind: Str, body: Str) -> Reply {
   @clerk.post("/reports/{@report(kind).int_at("id")}/weigh", body)
 }
 
+pub fn OpenJob.close(self) -> Reply { @clerk.post("/jobs/{@id}/close", "") }
+
 // Sends a write that no route should make straight to the database.
 pub fn database_refuses(write: Sql, rule: Str) -> Bool {
   with db.Pool = db.new_pool(), db.Db = test_db.of_scene() {

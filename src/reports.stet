@@ -80,7 +80,7 @@ data NewReport is Json {
 
 // A clerk may file one too, for a workshop that reports on paper.
 fn file_report(user: User, edit tx: Tx, id: Int, new: NewReport) -> Created<Report> {
-  job = jobs.find(edit tx, user, id)
+  job = jobs.find_open(edit tx, user, id)
   error.check(new.kind is not :dispatch, "a report is of something that comes back")
   error.check(
     (new.kind is :panels) == (new.panel_count is not none),

@@ -27,7 +27,7 @@ data Reading is Json {
 }
 
 fn weigh_dispatch(clerk: Clerk, edit tx: Tx, id: Int, reading: Reading) -> Created<EntryView> {
-  job = jobs.find(edit tx, clerk.user, id)
+  job = jobs.find_open(edit tx, clerk.user, id)
   Created(add_entry(edit tx, clerk, job, none, reading).view())
 }
 
@@ -35,7 +35,7 @@ data ReturnReading is Json { reading: Flat<Reading>, accept_surplus: Bool = fals
 
 fn weigh_return(clerk: Clerk, edit tx: Tx, id: Int, new: ReturnReading) -> Created<EntryView> {
   report = reports.find_pending(edit tx, clerk.user, id)
-  job = jobs.find(edit tx, clerk.user, report.job_id)
+  job = jobs.find_open(edit tx, clerk.user, report.job_id)
   earlier = jobs.load_book(edit tx, clerk.user, job)
   entry = add_entry(edit tx, clerk, job, report, new.reading.value)
   if not new.accept_surplus { refuse_surplus(earlier, entry.dry_grams()) }

@@ -70,10 +70,11 @@ test "a partial return goes to the oldest dispatch, even if that was entered las
     expect shown.json_at("balance")
       == `{"sent":3500,"returned":1200,"held":2250,"waste":50,"lost":0,"surplus":0}`
     expect shown.json_at("dispatches.0")
-      == `{"weighing_id":3,"sent":1000,"held":0,"returns":[{"weighing_id":4,"dry_grams":1000}]}`
+      == `{"weighing_id":3,"sent":1000,"held":0,"lost":0,"returns":[{"weighing_id":4,"dry_grams":1000}]}`
     expect shown.json_at("dispatches.1.returns")
       == `[{"weighing_id":4,"dry_grams":200},{"weighing_id":5,"dry_grams":50}]`
-    expect shown.json_at("dispatches.2") == `{"weighing_id":2,"sent":500,"held":500,"returns":[]}`
+    expect shown.json_at("dispatches.2")
+      == `{"weighing_id":2,"sent":500,"held":500,"lost":0,"returns":[]}`
   })
 }
 

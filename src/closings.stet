@@ -1,0 +1,35 @@
+// Closing a job turns what's still held into a loss. It's the only thing that charges a workshop.
+import error
+import server/db { Tx }
+import server/http
+import server/row
+import server/verbs { Verbs }
+import ./access { Clerk }
+import ./book { Closing }
+import ./calendar
+import ./jobs
+import ./reports
+import ./settlement
+
+pub fn add_routes(edit router: http.Router<Text>) {
+  router.change("POST /jobs/:id/close", close_job)
+}
+
+fn close_job(clerk: Clerk, edit tx: Tx, id: Int) -> Closing {
+  job = jobs.find_open(edit tx, clerk.user, id)
+
+  // The workshop would be charged for yarn that's waiting at the scales.
+  if reports.count_pending(edit tx, clerk.user, job) > 0 {
+    fail error.conflict("weigh or reject this job's reports first", code: "reports_pending")
+  }
+
+  settled = settlement.settle(jobs.load_book(edit tx, clerk.user, job).weighings(), job.terms)
+  row.required(tx.execute_one<Closing>("""
+    insert into {access.closings_to_book(clerk)}
+      (job_id, lost_grams, allowed_grams, excess_grams, charge, booked_on, booked_by)
+    values
+      ({job.id}, {settled.lost_grams}, {settled.allowed_grams}, {settled.excess_grams},
+       {settled.charge}, {calendar.today()}, {clerk.user.account_id})
+    returning *
+    """))
+}

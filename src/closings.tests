@@ -1,0 +1,87 @@
+import keys
+import tasks
+import server/scenarios
+import ./mill { reading, with_server }
+
+with scenarios
+with Keys, keys.KeyChecks = mill.fake_keys()
+
+test "closing a job charges the loss beyond its allowance" {
+  with_server(() => {
+    job = mill.knitting_job()
+    _ = job.dispatch(reading(10_000, "15"))
+    _ = job.bring_back("panels", reading(8000, "10"))
+    _ = job.bring_back("leftover_yarn", reading(625, "12"))
+    _ = job.bring_back("waste", reading(250))
+
+    open = job.show()
+    expect open.int_at("closings.size") == 0 and open.json_at("if_closed_now.charge") == "49.50"
+    expect job.workshop.client.post("/jobs/{job.id}/close", "").status() == 403
+
+    closing = job.close()
+    expect closing.int_at("allowed_grams") == 170 and closing.int_at("excess_grams") == 330
+    expect closing.json_at("charge") == "49.50"
+    expect job.show().json_at("balance")
+      == `{"sent":8500,"returned":7750,"held":0,"waste":250,"lost":500,"surplus":0}`
+    expect job.show().int_at("dispatches.0.lost") == 500
+      and job.show().int_at("dispatches.0.held") == 0
+  })
+}
+
+test "a job can't close while a report is waiting to be weighed" {
+  with_server(() => {
+    job = mill.knitting_job()
+    _ = job.report("panels")
+    expect job.close().text_at("code") == "reports_pending"
+    _ = job.clerk.post("/reports/1/reject", `{"reason":"wrong job"}`)
+    expect job.close().status() == 200
+  })
+}
+
+test "nothing is added to a closed job" {
+  with_server(() => {
+    (job, other) = (mill.knitting_job(), mill.knitting_job("Others"))
+    _ = job.close()
+    for reply in [job.dispatch(reading(10)), job.report("waste"), job.close()] {
+      expect reply.text_at("code") == "job_closed"
+    }
+
+    expect job.clerk.get("/jobs?status=open").int_at("items.0.id") == other.id
+    expect job.clerk.get("/jobs?status=closed").int_at("items.size") == 1
+    expect mill.database_refuses(
+      "insert into weighing values (9, 1, 'dispatch', 10, 0, 0, now(), now(), 1)",
+      "weighed_on_open_job",
+    )
+  })
+}
+
+test "when two clerks close a job at once, it's charged once" {
+  with_server(() => {
+    job = mill.knitting_job()
+    _ = job.dispatch(reading(1000))
+    expect tasks.map_index(2, _ => job.close().status()).sorted() == [200, 409]
+    expect job.show().int_at("closings.size") == 1
+  })
+}
+
+test "a report that races a closing either stops it or is refused" {
+  with_server(() => {
+    job = mill.knitting_job()
+    (closed, reported) = simulate(only: [], () => {
+      tasks.all(() => job.close().status(), () => job.report("panels").status())
+    })
+
+    expect (closed, reported) == (200, 409) or (closed, reported) == (409, 201)
+  })
+}
+
+test "a dispatch that races a closing is either settled or refused" {
+  with_server(() => {
+    job = mill.knitting_job()
+    (lost, sent) = simulate(only: [], () => {
+      tasks.all(() => job.close().int_at("lost_grams"), () => job.dispatch(reading(70)).status())
+    })
+
+    expect (lost, sent) == (70, 201) or (lost, sent) == (0, 409)
+  })
+}
