@@ -19,11 +19,6 @@ pub type Role = workshop | clerk | manager
 pub Role is Json
 pub Role is Row
 
-const manager_rank = 2  // A type needs the number itself.
-expect manager_rank == Int(Role.manager)
-
-pub type Manager = verbs.HasRole<Text, manager_rank>
-
 // The first migration of accounts adds this one, which is a manager's.
 pub const admin_id = 1
 
@@ -36,7 +31,7 @@ pub fn sign_in(request: http.SignInRequest, admin_token: keys.Key) -> auth.SignI
   }
 
   if proof is not none {
-    return auth.by_proof_lookup(proof, _ => :found("{admin_id}", manager_rank))
+    return auth.by_proof_lookup(proof, _ => :found("{admin_id}", Int(Role.manager)))
   }
 
   auth.by_hash(request.bearer(), hash => {
@@ -66,6 +61,17 @@ pub Clerk is verbs.Caller<Text> {
 
   fn admit(take by: SignedIn<Text>, _given: (), edit tx: Tx) -> Clerk {
     Clerk { user: look_up_user(edit tx, by.id) }
+  }
+}
+
+pub check Manager { pub readonly clerk: Clerk }
+
+pub Manager is verbs.Caller<Text> {
+  checks = ["clerk", "manager"]
+  role = Int(Role.manager)
+
+  fn admit(take by: SignedIn<Text>, _given: (), edit tx: Tx) -> Manager {
+    Manager { clerk: Clerk { user: look_up_user(edit tx, by.id) } }
   }
 }
 

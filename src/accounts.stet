@@ -13,7 +13,7 @@ import ./inputs { Name, Paging }
 import ./workshops { Workshop }
 
 pub fn add_routes(edit router: http.Router<Text>) {
-  router.read("GET /accounts", list_accounts)
+  router.query("GET /accounts", list_accounts)
   router.change("POST /accounts", add_account)
 
   // A token is never stored, so a retry can't be sent the same one. It gets a new one.
@@ -24,8 +24,8 @@ pub fn add_routes(edit router: http.Router<Text>) {
 data Account is Json, Row { id: Id<Accounts>, name: Text, role: Role, workshop_id: Int? }
 data NewAccount is Json { name: Name, role: Role, workshop_id: Int? = none }
 
-fn list_accounts(manager: Manager, paging: Paging) -> Page<Account> {
-  db.page<Account>(access.accounts_to_manage(manager), "id", paging.page())
+fn list_accounts(manager: Manager, edit tx: Tx, paging: Paging) -> Page<Account> {
+  tx.page<Account>(access.accounts_to_manage(manager), "id", paging.page())
 }
 
 fn add_account(manager: Manager, edit tx: Tx, new: NewAccount) -> Created<Account> {

@@ -18,6 +18,8 @@ pub data Entry {
   weighed_on: Date,
   booked_on: Date,
   booked_by: Int,
+  voided_on: Date? = none,
+  voided_by: Int? = none,
 }
 
 pub Entry is Json
@@ -37,6 +39,8 @@ pub data Closing {
   settlement: Flat<Settlement>,
   booked_on: Date,
   booked_by: Int,
+  reopened_on: Date? = none,
+  reopened_by: Int? = none,
 }
 
 pub Closing is Json
@@ -44,11 +48,11 @@ pub Closing is Row
 
 pub data Book { entries: List<Entry> = [], closings: List<Closing> = [] }
 
-pub fn Book.is_closed(self) -> Bool { not @closings.is_empty() }
+pub fn Book.is_closed(self) -> Bool { @closings.any(closing => closing.reopened_on is none) }
 
 // The entries that count, oldest first.
 pub fn Book.counted(self) -> List<Entry> {
-  @entries.sorted_by(entry => (entry.weighed_on, entry.id))
+  @entries.filter(entry => entry.voided_on is none).sorted_by(entry => (entry.weighed_on, entry.id))
 }
 
 pub fn Book.weighings(self) -> List<Weighing> { @counted().map(entry => entry.weighing.value) }

@@ -50,7 +50,7 @@ test "nothing is added to a closed job" {
     expect job.clerk.get("/jobs?status=closed").int_at("items.size") == 1
     expect mill.database_refuses(
       "insert into weighing values (9, 1, 'dispatch', 10, 0, 0, now(), now(), 1)",
-      "weighed_on_open_job",
+      "booked_on_open_job",
     )
   })
 }

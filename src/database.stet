@@ -3,6 +3,11 @@ import server/db
 import server/db_rules
 import server/idempotency_sql
 
+const job_is_open: Literal = """
+  not exists (
+    select 1 from closing where closing.job_id = new.job_id and closing.reopened_on is null)
+  """
+
 pub type Migrations {}
 
 // At startup the server runs any of these that it hasn't run before. To change a table, add a step
@@ -117,6 +122,51 @@ pub Migrations is db.Schema {
       "weighed_on_open_job",
       "weighing",
       "not exists (select 1 from closing where closing.job_id = new.job_id)",
+    ),
+    db.step(
+      "allow_corrections",
+      """
+        alter table weighing
+          add column voided_on date,
+          add column voided_by bigint references account,
+          add check ((voided_on is null) = (voided_by is null));
+        drop index report_weighed_once;
+        create unique index report_weighed_once on weighing (report_id) where voided_on is null;
+
+        alter table closing
+          add column reopened_on date,
+          add column reopened_by bigint references account,
+          add check ((reopened_on is null) = (reopened_by is null));
+        drop index closed_once;
+        create unique index closed_once on closing (job_id) where reopened_on is null;
+        create index closing_by_job on closing (job_id)
+        """,
+    ),
+    db_rules.drop("weighed_on_open_job"),
+    db_rules.on_insert("booked_on_open_job", "weighing", job_is_open),
+    db_rules.on_update("voided_on_open_job", "weighing", job_is_open),
+    db_rules.on_update(
+      "weighing_is_only_voided",
+      "weighing",
+      """
+        old.voided_on is null
+        and (new.job_id, new.report_id, new.kind, new.gross_grams, new.packaging_grams,
+             new.moisture_percent, new.weighed_on, new.booked_on, new.booked_by)
+          is not distinct from
+            (old.job_id, old.report_id, old.kind, old.gross_grams, old.packaging_grams,
+             old.moisture_percent, old.weighed_on, old.booked_on, old.booked_by)
+        """,
+    ),
+    db_rules.on_update(
+      "closing_is_only_reopened",
+      "closing",
+      """
+        old.reopened_on is null
+        and (new.job_id, new.lost_grams, new.allowed_grams, new.excess_grams, new.charge,
+             new.booked_on, new.booked_by)
+          = (old.job_id, old.lost_grams, old.allowed_grams, old.excess_grams, old.charge,
+             old.booked_on, old.booked_by)
+        """,
     ),
   ]
 }

@@ -40,7 +40,9 @@ pub fn find_open(edit tx: Tx, user: User, id: Int) -> Job {
   job
 }
 
-fn closings_in_force(user: User) -> sql.Rows<access.Closings> { access.visible_closings(user) }
+fn closings_in_force(user: User) -> sql.Rows<access.Closings> {
+  access.visible_closings(user).where("reopened_on is null")
+}
 
 pub fn load_book(edit tx: Tx, user: User, job: Job) -> Book {
   Book {

@@ -8,9 +8,10 @@ import system
 import server/config
 import server/db { Db }
 import server/http
-import ./access { Role }
+import ./access
 import ./calendar
 import ./database
+import ./corrections
 import ./closings
 import ./reports
 import ./scales
@@ -27,6 +28,7 @@ fn add_routes(edit router: http.Router<Text>) {
   scales.add_routes(edit router)
   reports.add_routes(edit router)
   closings.add_routes(edit router)
+  corrections.add_routes(edit router)
   router.health("/healthz", () => true)
 }
 
@@ -41,7 +43,7 @@ pub fn main() {
   }
 
   mill_zone = calendar.zone_from_settings()
-  http_config = http.Config { max_body: 65_536, staff_role: Int(Role.clerk) }
+  http_config = http.Config { max_body: 65_536 }
 
   // Check the settings first, since a migration can't be undone.
   http_config.validate(host)

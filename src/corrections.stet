@@ -1,0 +1,49 @@
+// A mistake is undone by marking it with today's date, so the record of earlier days stays as it
+// was.
+import error
+import server/db { Tx }
+import server/http
+import server/verbs { Verbs }
+import ./access { Clerk, Manager }
+import ./book { Closing, Entry, EntryView }
+import ./calendar
+import ./jobs
+
+pub fn add_routes(edit router: http.Router<Text>) {
+  router.change("POST /weighings/:id/void", void_weighing)
+  router.change("POST /jobs/:id/reopen", reopen_job)
+}
+
+fn void_weighing(clerk: Clerk, edit tx: Tx, id: Int) -> EntryView {
+  entry = error.found(tx.find<Entry>(access.visible_weighings(clerk.user), id))
+  _ = jobs.find_open(edit tx, clerk.user, entry.job_id)
+  if entry.voided_on is not none {
+    fail error.conflict("that weighing has already been voided", code: "already_voided")
+  }
+
+  voided = Entry { ..entry, voided_on: calendar.today(), voided_by: clerk.user.account_id }
+  tx.save(access.weighings_to_book(clerk), entry, voided)
+
+  // Its report waits again, so the job can't close until that's weighed anew or rejected.
+  if entry.report_id is some(report_id) {
+    tx.must_change(
+      "update {access.reports_to_decide(clerk)} set status = 'pending' where id = {report_id}"
+    )
+  }
+
+  voided.view()
+}
+
+// The lost grams are held again, and the charge is credited.
+fn reopen_job(manager: Manager, edit tx: Tx, id: Int) -> Closing {
+  clerk = manager.clerk
+  job = jobs.find(edit tx, clerk.user, id)
+  reopened = tx.execute_one<Closing>("""
+    update {access.closings_to_book(clerk)}
+    set reopened_on = {calendar.today()}, reopened_by = {clerk.user.account_id}
+    where job_id = {job.id} and reopened_on is null
+    returning *
+    """)
+
+  reopened else fail error.conflict("that job is open", code: "job_open")
+}
