@@ -50,6 +50,26 @@ pub data Book { entries: List<Entry> = [], closings: List<Closing> = [] }
 
 pub fn Book.is_closed(self) -> Bool { @closings.any(closing => closing.reopened_on is none) }
 
+// Returns the book as it stood when `day` began.
+pub fn Book.before(self, day: Date) -> Book {
+  Book {
+    entries: @entries.filter(entry => entry.booked_on < day).map(entry => entry.before(day)),
+    closings: @closings
+      .filter(closing => closing.booked_on < day)
+      .map(closing => closing.before(day)),
+  }
+}
+
+fn Entry.before(self, day: Date) -> Entry {
+  if @voided_on is some(voided) and voided < day { return self }
+  Entry { ..self, voided_on: none, voided_by: none }
+}
+
+fn Closing.before(self, day: Date) -> Closing {
+  if @reopened_on is some(reopened) and reopened < day { return self }
+  Closing { ..self, reopened_on: none, reopened_by: none }
+}
+
 // The entries that count, oldest first.
 pub fn Book.counted(self) -> List<Entry> {
   @entries.filter(entry => entry.voided_on is none).sorted_by(entry => (entry.weighed_on, entry.id))
