@@ -45,14 +45,28 @@ fn closings_in_force(user: User) -> sql.Rows<access.Closings> {
 }
 
 pub fn load_book(edit tx: Tx, user: User, job: Job) -> Book {
-  Book {
-    entries: tx.all<Entry>(
-      "select * from {access.visible_weighings(user)} where job_id = {job.id} order by id"
-    ),
-    closings: tx.all<Closing>(
-      "select * from {access.visible_closings(user)} where job_id = {job.id} order by id"
-    ),
+  load_books(edit tx, user, [job])[0].1
+}
+
+pub fn load_books(edit tx: Tx, user: User, wanted: [Job]) -> List<(Job, Book)> {
+  ids = wanted.map(job => job.id.value)
+  entries = tx.all<Entry>(
+    "select * from {access.visible_weighings(user)} where job_id = any({ids}) order by id"
+  )
+  closings = tx.all<Closing>(
+    "select * from {access.visible_closings(user)} where job_id = any({ids}) order by id"
+  )
+
+  var books = Map<Int, Book>()
+  for entry in entries {
+    books.get_or_insert(entry.job_id, Book {}).entries.push(entry)
   }
+
+  for closing in closings {
+    books.get_or_insert(closing.job_id, Book {}).closings.push(closing)
+  }
+
+  wanted.map(job => (job, books.swap_remove(job.id.value) else Book {}))
 }
 
 type Status = open | closed

@@ -11,6 +11,7 @@ import server/http
 import ./access
 import ./calendar
 import ./database
+import ./statements
 import ./corrections
 import ./closings
 import ./reports
@@ -29,6 +30,7 @@ fn add_routes(edit router: http.Router<Text>) {
   reports.add_routes(edit router)
   closings.add_routes(edit router)
   corrections.add_routes(edit router)
+  statements.add_routes(edit router)
   router.health("/healthz", () => true)
 }
 

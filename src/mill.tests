@@ -80,6 +80,10 @@ pub fn OpenJob.bring_back(self, kind: Str, body: Str) -> Reply {
 
 pub fn OpenJob.close(self) -> Reply { @clerk.post("/jobs/{@id}/close", "") }
 
+pub fn OpenJob.statement(self, month: Str) -> Reply {
+  @workshop.client.get("/workshops/{@workshop.id}/statements/{month}")
+}
+
 // Sends a write that no route should make straight to the database.
 pub fn database_refuses(write: Sql, rule: Str) -> Bool {
   with db.Pool = db.new_pool(), db.Db = test_db.of_scene() {
