@@ -15,3 +15,15 @@ SPEC.md is silent on these. Each says what the service does until the owner deci
 4. What comes back is set against the job's oldest dispatch first.
 5. A workshop sees nothing of another's, and can't clear yarn from its account on its own word.
 6. Once a month is over, its statement doesn't change.
+
+## Other rules
+- A job is one process, on one yarn, at one workshop. Its price, and its process's allowance, are fixed when it opens. No allowance is built in, so a manager sets one before a process's first job.
+- Weights are whole grams, up to ten tonnes a weighing. Percentages and money have two decimal places. There's one currency, and a price is at most 10,000,000 a kilogram.
+- Rounding favors the workshop: dispatches and charges go down, and returns, waste and allowances go up.
+- A report counts only once a clerk has weighed it, even if it's of waste. The workshop's own `reported_grams` is just for comparison.
+- A job can't close while a report is pending, and at most 500 may be pending on one job.
+- A return of more than is held needs `accept_surplus`, unless it's over by at most a gram for each of the job's weighings.
+- The oldest dispatch is the one with the earliest `weighed_on`, and then the one entered first. That date is today unless the clerk gives an earlier one.
+- A statement goes by the day when something was entered, and not by `weighed_on`. It `is_final` five minutes after its month ends, and a month that hasn't begun has none.
+- A weighing can be voided while its job is open. Voiding a return makes its report pending again.
+- Reopening a job turns its loss back into yarn held, and credits its charge. A correction is on the statement of the month when it's made, so a figure there may be negative.
