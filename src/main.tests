@@ -9,8 +9,6 @@ import ./mill { admin, reading, with_server }
 with scenarios
 with Keys, keys.KeyChecks = mill.fake_keys()
 
-fn with_surplus_accepted(body: Str) -> Text { body.replace(`}`, `,"accept_surplus":true}`) }
-
 // ## Against running totals, as a clerk would keep them on paper
 
 type NetGrams = Int where 1 <= it <= 50_000
@@ -54,7 +52,7 @@ fn bring_back(job: mill.OpenJob, edit paper: Paper, kind: Str, parcel: Parcel) {
     return
   }
 
-  body = with_surplus_accepted(reading(parcel.net, "{parcel.moisture}"))
+  body = mill.accepting_surplus(reading(parcel.net, "{parcel.moisture}"))
   back = (parcel.net * (100 - parcel.moisture) + 99) / 100
   paper.slips.push(Slip { id: job.bring_back(kind, body).int_at("id"), back })
 }
@@ -137,7 +135,8 @@ test "statements agree with the paper, and never change once their month is over
 fn set_up_workshop(name: Str) -> Customer {
   job = mill.knitting_job(name)
   _ = job.dispatch(reading(5000, "15"))
-  _ = job.bring_back("panels", with_surplus_accepted(reading(1000, "10")))
+  _ = job.bring_back("panels", mill.accepting_surplus(reading(1000, "10")))
+  _ = job.bring_back("waste", mill.accepting_surplus(reading(10), false))
   _ = job.close()
   _ = admin().post("/jobs/{job.id}/reopen", "")
   _ = job.report("waste")

@@ -63,6 +63,10 @@ pub fn reading(net_grams: Int, moisture: Str = "0", on: Str? = none) -> Text {
     """
 }
 
+pub fn accepting_surplus(body: Str, is_accepted: Bool = true) -> Text {
+  body.replace(`}`, ",\"accept_surplus\":{is_accepted}\}")
+}
+
 pub fn OpenJob.show(self) -> Reply { @workshop.client.get("/jobs/{@id}") }
 
 pub fn OpenJob.dispatch(self, body: Str) -> Reply { @clerk.post("/jobs/{@id}/dispatches", body) }

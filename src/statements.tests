@@ -1,5 +1,5 @@
 import keys
-import server/scenarios { day, move_clock }
+import server/scenarios { day, kill, move_clock, start }
 import ./mill { admin, reading, with_server }
 
 with scenarios
@@ -52,5 +52,40 @@ test "a statement is for a month that has begun" {
     for month in ["2027-04", "9999-12", "2027-13", "march"] {
       expect job.statement(month).status() == 404
     }
+  })
+}
+
+test "a statement adds up its jobs, and one job's surplus doesn't cover another's loss" {
+  with_server(() => {
+    first = mill.knitting_job()
+    body = `{"workshop_id":1,"process":"knitting","yarn":"grey","price_per_dry_kg":100}`
+    for net_grams in [1100, 900] {
+      job = mill.OpenJob { ..first, id: first.clerk.post("/jobs", body).int_at("id") }
+      _ = job.dispatch(reading(1000))
+      _ = job.bring_back("waste", reading(10))
+      _ = job.bring_back("panels", mill.accepting_surplus(reading(net_grams)))
+      _ = job.close()
+    }
+
+    _ = first.dispatch(reading(100))
+    _ = first.close()
+    march = first.statement("2027-03")
+    expect march.json_at("amount_due") == "21.70" and march.int_at("jobs.size") == 3
+    expect march.json_at("dry_grams")
+      == `{"opening_held":0,"sent":2100,"returned":1890,"waste":20,`
+        + `"lost":190,"closing_held":0,"surplus":110}`
+  })
+}
+
+test "a statement is final five minutes after the mill's own midnight" {
+  with_server(() => {
+    job = mill.knitting_job()
+    kill()
+    move_clock(day * 30 + 7h + 1m)  // It's now 00:01 on 1 April at the mill.
+    start(["MILL_TIME_ZONE=Asia/Ulaanbaatar"])
+    expect job.statement("2027-04").status() == 200
+    expect job.statement("2027-03").json_at("is_final") == "false"
+    move_clock(5m)
+    expect job.statement("2027-03").json_at("is_final") == "true"
   })
 }
