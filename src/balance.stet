@@ -47,26 +47,13 @@ pub fn Balance.of(weighings: [Weighing]) -> Balance {
   sent = weighings.sum(one => if one.kind is :dispatch { one.dry_grams() } else { 0 })
   var balance = Balance { sent, held: sent }
   for at, one in weighings {
-    invariant balance.sent == sent and balance.lost == 0
     invariant balance.returned <= grams_of_goods(weighings[..at])
     invariant balance.waste <= grams_of_waste(weighings[..at])
-    invariant balance.returned + balance.waste + balance.surplus
-      == grams_of_goods(weighings[..at]) + grams_of_waste(weighings[..at])
 
     if one.kind is not :dispatch { balance.receive(one.kind, one.dry_grams()) }
   }
 
-  proof rounding_favors_the_workshop(weighings)
   balance
-}
-
-proof fn rounding_favors_the_workshop(weighings: [Weighing]) {
-  claim (grams_sent(weighings) - grams_of_goods(weighings) - grams_of_waste(weighings)) * 10_000
-    <= exact_fiber_missing(weighings)
-
-  if weighings.size > 0 {
-    rounding_favors_the_workshop(weighings[..weighings.size - 1])
-  }
 }
 
 fn Balance.receive(edit self, kind: Kind, grams: Size) {

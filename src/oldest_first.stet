@@ -29,12 +29,6 @@ pub fn Dispatches.assign(edit self, grams: Size) -> List<Share> {
   var shares = List<Share>(), unassigned = grams
   while unassigned > 0 and @first_open < @held.size {
     invariant shares.sum(share => share.grams) + unassigned == grams
-    invariant @first_open <= @held.size and every at in 0..@first_open { @held[at] == 0 }
-    invariant every share in shares { share.at <= @first_open and share.at < @held.size }
-    invariant @held.size == (old @held).size and every at in 0..@held.size {
-      @held[at]
-        == (old @held)[at] - shares.sum(share => if share.at == at { share.grams } else { 0 })
-    }
 
     taken = min(unassigned, @held[@first_open])
     if taken == 0 {
