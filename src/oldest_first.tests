@@ -19,5 +19,8 @@ test "it agrees with a queue of single grams" (sent: List<u8>, returns: List<u8>
   }
 
   expect queue.size == max(sent.sum(grams => Int(grams)) - returns.sum(grams => Int(grams)), 0)
-  for at, held in dispatches.held { expect held == queue.count(gram => gram == at) }
+
+  var left = List.filled(sent.size, Size(0))
+  for at in queue { left[at] += 1 }
+  expect dispatches.held == left
 }
