@@ -17,21 +17,19 @@ pub type Balance {
 
 pub Balance is Json
 
-spec fn grams_sent(weighings: [Weighing]) -> Int {
-  weighings.sum(one => if one.kind is :dispatch { one.dry_grams() } else { 0 })
+pub spec fn grams_sent(weighings: [Weighing]) -> Int { weighings.sum(one => one.grams_sent()) }
+
+pub spec fn grams_of_goods(weighings: [Weighing]) -> Int {
+  weighings.sum(one => one.grams_of_goods())
 }
 
-spec fn grams_of_goods(weighings: [Weighing]) -> Int {
-  weighings.sum(one => if one.kind is :dispatch | :waste { 0 } else { one.dry_grams() })
-}
-
-spec fn grams_of_waste(weighings: [Weighing]) -> Int {
-  weighings.sum(one => if one.kind is :waste { one.dry_grams() } else { 0 })
+pub spec fn grams_of_waste(weighings: [Weighing]) -> Int {
+  weighings.sum(one => one.grams_of_waste())
 }
 
 // The fiber that went out less the fiber that came back, in ten-thousandths of a gram.
 pub spec fn exact_fiber_missing(weighings: [Weighing]) -> Int {
-  weighings.sum(one => if one.kind is :dispatch { one.exact_fiber() } else { -one.exact_fiber() })
+  weighings.sum(one => one.exact_fiber_out())
 }
 
 // Returns the balance of an open job.

@@ -5,7 +5,7 @@ import sql { Row }
 import time { Date }
 import ./balance { Balance }
 import ./oldest_first { Dispatches }
-import ./settlement { Settlement }
+import ./settlement { Settlement, Terms }
 import ./weighing { Weighing }
 
 // `weighed_on` is the clerk's date, which says which dispatch is oldest. `booked_on` is the day
@@ -75,14 +75,77 @@ pub fn Book.counted(self) -> List<Entry> {
   @entries.filter(entry => entry.voided_on is none).sorted_by(entry => (entry.weighed_on, entry.id))
 }
 
-pub fn Book.weighings(self) -> List<Weighing> { @counted().map(entry => entry.weighing.value) }
+fn Book.weighings(self) -> List<Weighing> {
+  spec weighed = @weighed(entry => entry.voided_on is none)
+  claim balance.grams_sent(result) == weighed.sent
+  claim balance.grams_of_goods(result) == weighed.goods
+  claim balance.grams_of_waste(result) == weighed.waste
+  claim balance.exact_fiber_missing(result) == @exact_fiber_missing()
+
+  @counted().map(entry => entry.weighing.value)
+}
+
+// Plain totals of dry grams, for claims to compare a balance with.
+pub spec data Weighed { sent: Int, goods: Int, waste: Int }
+
+pub spec fn Book.weighed(self, counts: fn(Entry) -> Bool) -> Weighed {
+  Weighed {
+    sent: @entries.sum(entry => if counts(entry) { entry.weighing.value.grams_sent() } else { 0 }),
+    goods: @entries.sum(entry => if counts(entry) {
+      entry.weighing.value.grams_of_goods()
+    } else {
+      0
+    }),
+    waste: @entries.sum(entry => if counts(entry) {
+      entry.weighing.value.grams_of_waste()
+    } else {
+      0
+    }),
+  }
+}
+
+pub spec fn Weighed.missing(self) -> Int { max(@sent - @goods - @waste, 0) }
+pub spec fn Weighed.surplus(self) -> Int { max(@goods + @waste - @sent, 0) }
+
+spec fn Book.exact_fiber_missing(self) -> Int {
+  @entries.sum(entry => if entry.voided_on is none {
+    entry.weighing.value.exact_fiber_out()
+  } else {
+    0
+  })
+}
 
 pub fn Book.balance(self) -> Balance {
-  // Nothing is lost until the job closes, and nothing is held afterward.
-  claim if @is_closed() { result.held == 0 } else { result.lost == 0 }
+  // Every weighing that isn't voided counts once, and no other does. With no surplus, this fixes
+  // `returned` and `waste` too, since a balance adds up.
+  spec weighed = @weighed(entry => entry.voided_on is none)
+  claim result.sent == weighed.sent and result.surplus == weighed.surplus()
+  claim result.returned <= weighed.goods and result.waste <= weighed.waste
+
+  // What hasn't come back is held until the job closes, and lost afterward.
+  claim if any closing in @closings { closing.reopened_on is none } {
+    result.held == 0 and result.lost == weighed.missing()
+  } else {
+    result.held == weighed.missing() and result.lost == 0
+  }
 
   open = Balance.of(@weighings())
   if @is_closed() { open.closed() } else { open }
+}
+
+// Returns what closing the job would charge.
+pub fn Book.settle(self, terms: Terms) -> Settlement {
+  // It's the loss beyond the allowance at the job's price, by the weighings that aren't voided.
+  spec weighed = @weighed(entry => entry.voided_on is none)
+  claim result.lost_grams == weighed.missing()
+  claim 0 <= result.allowed_grams * 10_000 - weighed.sent * terms.allowance_percent.units < 10_000
+  claim result.excess_grams == max(result.lost_grams - result.allowed_grams, 0)
+  claim 0 <= result.excess_grams * terms.price_per_dry_kg.units - result.charge.units * 1000 < 1000
+
+  // Only fiber that's really missing is paid for, and never water or rounding.
+  claim result.excess_grams * 10_000 <= max(@exact_fiber_missing(), 0)
+
+  settlement.settle(@weighings(), terms)
 }
 
 // The part of one return that's set against a dispatch.

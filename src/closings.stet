@@ -9,7 +9,6 @@ import ./book { Closing }
 import ./calendar
 import ./jobs
 import ./reports
-import ./settlement
 
 pub fn add_routes(edit router: http.Router<Text>) {
   router.change("POST /jobs/:id/close", close_job)
@@ -23,7 +22,7 @@ fn close_job(clerk: Clerk, edit tx: Tx, id: Int) -> Closing {
     fail error.conflict("weigh or reject this job's reports first", code: "reports_pending")
   }
 
-  settled = settlement.settle(jobs.load_book(edit tx, clerk.user, job).weighings(), job.terms)
+  settled = jobs.load_book(edit tx, clerk.user, job).settle(job.terms)
   row.required(tx.execute_one<Closing>("""
     insert into {access.closings_to_book(clerk)}
       (job_id, lost_grams, allowed_grams, excess_grams, charge, booked_on, booked_by)

@@ -120,11 +120,7 @@ fn show_job(user: User, edit tx: Tx, id: Int) -> JobDetail {
     job: Flat(job),
     status: if booked.is_closed() { :closed } else { :open },
     balance: booked.balance(),
-    if_closed_now: if booked.is_closed() {
-      none
-    } else {
-      settlement.settle(booked.weighings(), job.terms)
-    },
+    if_closed_now: if booked.is_closed() { none } else { booked.settle(job.terms) },
     dispatches: booked.dispatches(),
     weighings: booked.entries.map(entry => entry.view()),
     closings: booked.closings,

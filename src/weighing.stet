@@ -31,6 +31,11 @@ pub spec fn Weighing.exact_fiber(self) -> Int {
   net * 10_000 - net * @moisture_percent.units
 }
 
+// The same, but negative for what comes back.
+pub spec fn Weighing.exact_fiber_out(self) -> Int {
+  if @kind is :dispatch { @exact_fiber() } else { -@exact_fiber() }
+}
+
 // A dispatch is rounded down and what comes back is rounded up, so that rounding never looks like a
 // loss, however many parts the yarn comes back in.
 pub fn Weighing.dry_grams(self) -> Grams {
@@ -45,4 +50,17 @@ pub fn Weighing.dry_grams(self) -> Grams {
 
   fiber = (@gross_grams - @packaging_grams) * (10_000 - @moisture_percent.units)
   if @kind is :dispatch { fiber / 10_000 } else { fiber.ceil_div(10_000) }
+}
+
+// Each weighing's dry grams go under just one of these three.
+pub spec fn Weighing.grams_sent(self) -> Int {
+  if @kind is :dispatch { @dry_grams() } else { 0 }
+}
+
+pub spec fn Weighing.grams_of_goods(self) -> Int {
+  if @kind is :dispatch | :waste { 0 } else { @dry_grams() }
+}
+
+pub spec fn Weighing.grams_of_waste(self) -> Int {
+  if @kind is :waste { @dry_grams() } else { 0 }
 }
