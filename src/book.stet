@@ -72,6 +72,17 @@ fn Closing.before(self, day: Date) -> Closing {
 
 // The entries that count, oldest first.
 pub fn Book.counted(self) -> List<Entry> {
+  claim is_permutation(result, @entries.filter(entry => entry.voided_on is none))
+
+  // The oldest has the earliest date, and then was entered first.
+  claim every later in 0..result.size {
+    every earlier in 0..later {
+      result[earlier].weighed_on < result[later].weighed_on
+        or (result[earlier].weighed_on == result[later].weighed_on
+          and result[earlier].id <= result[later].id)
+    }
+  }
+
   @entries.filter(entry => entry.voided_on is none).sorted_by(entry => (entry.weighed_on, entry.id))
 }
 
@@ -161,23 +172,90 @@ pub data DispatchView is Json {
 
 // Returns each dispatch, oldest first, with what has come back of it.
 pub fn Book.dispatches(self) -> List<DispatchView> {
+  spec oldest_first = @counted().filter(entry => entry.weighing.value.kind is :dispatch)
+  claim result.size == oldest_first.size and every at, view in result {
+    view.weighing_id == oldest_first[at].id
+      and view.sent == oldest_first[at].weighing.value.dry_grams()
+  }
+
+  // Each dispatch's grams have come back, or are held or lost.
+  claim every view in result {
+    view.held >= 0
+      and view.lost >= 0
+      and view.sent == view.returns.sum(part => part.dry_grams) + view.held + view.lost
+  }
+
+  // Nothing is set against a dispatch while any of an older one is out.
+  claim every later in 0..result.size {
+    every earlier in 0..later {
+      result[later].returns.is_empty() or result[earlier].held + result[earlier].lost == 0
+    }
+  }
+
+  // They add up to the job's balance.
+  spec weighed = @weighed(entry => entry.voided_on is none)
+  claim result.sum(view => view.sent) == weighed.sent
+  claim result.sum(view => view.held) == if @is_closed() { 0 } else { weighed.missing() }
+  claim result.sum(view => view.lost) == if @is_closed() { weighed.missing() } else { 0 }
+
   counted = @counted()
   sent = counted.filter(entry => entry.is_dispatch())
+  spec weighings = counted.map(entry => entry.weighing.value)
+  prove weighings == @weighings()
+  prove sent.sum(one => one.dry_grams()) == balance.grams_sent(weighings) by {
+    filter_sum(counted, one => one.is_dispatch(), one => one.dry_grams())
+  }
+
+  prove counted.sum(one => if one.is_dispatch() { 0 } else { one.dry_grams() })
+    == balance.grams_of_goods(weighings) + balance.grams_of_waste(weighings)
   var open = Dispatches(sent.map(entry => entry.dry_grams()))
-  var returns = List.filled(sent.size, List<Assigned>())
-  for entry in counted {
+  var parts = List.filled(sent.size, List<Assigned>())
+  for done, entry in counted {
+    invariant open.held.size == sent.size and parts.size == sent.size
+    invariant every at in 0..sent.size {
+      sent[at].dry_grams() == open.held[at] + parts[at].sum(part => part.dry_grams)
+    }
+
+    invariant every later in 0..sent.size {
+      every earlier in 0..later { parts[later].is_empty() or open.held[earlier] == 0 }
+    }
+
+    invariant open.held.sum() == max(
+      sent.sum(one => one.dry_grams())
+        - counted[..done].sum(one => if one.is_dispatch() { 0 } else { one.dry_grams() }),
+      0,
+    )
+
     if entry.is_dispatch() { continue }
-    for share in open.assign(entry.dry_grams()) {
-      returns[share.at].push(Assigned { weighing_id: entry.id, dry_grams: share.grams })
+    shares = open.assign(entry.dry_grams())
+    spec before = parts
+    for given, share in shares {
+      invariant parts.size == sent.size
+      invariant every at in 0..sent.size {
+        parts[at].sum(part => part.dry_grams)
+          == before[at].sum(part => part.dry_grams)
+            + shares[..given].sum(one => if one.at == at { one.grams } else { 0 })
+      }
+
+      invariant every later in 0..sent.size {
+        every earlier in 0..later { parts[later].is_empty() or open.held[earlier] == 0 }
+      }
+
+      parts[share.at].push(Assigned { weighing_id: entry.id, dry_grams: share.grams })
     }
   }
 
   is_closed = @is_closed()
-  List.filled_by(sent.size, at => DispatchView {
+  prove open.held.sum() == weighed.missing()
+  views = List.filled_by(sent.size, at => DispatchView {
     weighing_id: sent[at].id,
     sent: sent[at].dry_grams(),
     held: if is_closed { 0 } else { open.held[at] },
     lost: if is_closed { open.held[at] } else { 0 },
-    returns: returns[at],
+    returns: parts[at],
   })
+
+  prove views.map(view => view.sent) == sent.map(entry => entry.dry_grams())
+  prove views.map(view => view.held + view.lost) == open.held
+  views
 }

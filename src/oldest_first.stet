@@ -15,6 +15,7 @@ pub fn Dispatches.assign(edit self, grams: Size) -> List<Share> {
   // Every gram is assigned, unless nothing is left to set it against.
   claim result.sum(share => share.grams) <= grams
   claim result.sum(share => share.grams) == grams or every left in @held { left == 0 }
+  claim @held.sum() == max((old @held).sum() - grams, 0)
 
   // Each dispatch falls by just its own share.
   claim @held.size == (old @held).size and every at in 0..@held.size {
@@ -29,6 +30,7 @@ pub fn Dispatches.assign(edit self, grams: Size) -> List<Share> {
   var shares = List<Share>(), unassigned = grams
   while unassigned > 0 and @first_open < @held.size {
     invariant shares.sum(share => share.grams) + unassigned == grams
+    invariant @held.sum() - unassigned == (old @held).sum() - grams
 
     taken = min(unassigned, @held[@first_open])
     if taken == 0 {
