@@ -52,6 +52,10 @@ pub fn Book.is_closed(self) -> Bool { @closings.any(closing => closing.reopened_
 
 // Returns the book as it stood when `day` began.
 pub fn Book.before(self, day: Date) -> Book {
+  claim result.weighed(entry => entry.voided_on is none)
+    == @weighed(entry => entry.counted_before(day))
+  claim result.is_closed() == @was_closed_before(day)
+
   Book {
     entries: @entries.filter(entry => entry.booked_on < day).map(entry => entry.before(day)),
     closings: @closings
@@ -68,6 +72,16 @@ fn Entry.before(self, day: Date) -> Entry {
 fn Closing.before(self, day: Date) -> Closing {
   if @reopened_on is some(reopened) and reopened < day { return self }
   Closing { ..self, reopened_on: none, reopened_by: none }
+}
+
+pub spec fn Entry.counted_before(self, day: Date) -> Bool {
+  @booked_on < day and not (@voided_on is some(voided) and voided < day)
+}
+
+pub spec fn Book.was_closed_before(self, day: Date) -> Bool {
+  any closing in @closings {
+    closing.booked_on < day and not (closing.reopened_on is some(reopened) and reopened < day)
+  }
 }
 
 // The entries that count, oldest first.

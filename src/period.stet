@@ -24,6 +24,41 @@ pub type Flow {
 
 pub Flow is Json
 
+spec fn held_before(whole: Book, day: Date) -> Int {
+  if whole.was_closed_before(day) {
+    0
+  } else {
+    whole.weighed(entry => entry.counted_before(day)).missing()
+  }
+}
+
+spec fn lost_before(whole: Book, day: Date) -> Int {
+  if whole.was_closed_before(day) {
+    whole.weighed(entry => entry.counted_before(day)).missing()
+  } else {
+    0
+  }
+}
+
+// Whether these are the grams of the weighings that counted when the period ended, less those that
+// counted when it began. Only a surplus leaves it open how much is `returned` and how much `waste`.
+pub spec fn Flow.is_right_for(self, whole: Book, period: Period) -> Bool {
+  first = whole.weighed(entry => entry.counted_before(period.start))
+  last = whole.weighed(entry => entry.counted_before(period.end))
+  @opening_held == held_before(whole, period.start)
+    and @closing_held == held_before(whole, period.end)
+    and @sent == last.sent - first.sent
+    and @lost == lost_before(whole, period.end) - lost_before(whole, period.start)
+    and @surplus == last.surplus() - first.surplus()
+    and -last.surplus() <= @waste - (last.waste - first.waste) <= first.surplus()
+}
+
+fn Flow.of(whole: Book, period: Period) -> Flow {
+  claim result.is_right_for(whole, period)
+
+  Flow.between(whole.before(period.start).balance(), whole.before(period.end).balance())
+}
+
 fn Flow.between(first: Balance, last: Balance) -> Flow {
   Flow {
     opening_held: first.held,
@@ -36,7 +71,19 @@ fn Flow.between(first: Balance, last: Balance) -> Flow {
   }
 }
 
+pub spec fn Flow.is_total_of(self, flows: [Flow]) -> Bool {
+  @opening_held == flows.sum(flow => flow.opening_held)
+    and @sent == flows.sum(flow => flow.sent)
+    and @returned == flows.sum(flow => flow.returned)
+    and @waste == flows.sum(flow => flow.waste)
+    and @lost == flows.sum(flow => flow.lost)
+    and @closing_held == flows.sum(flow => flow.closing_held)
+    and @surplus == flows.sum(flow => flow.surplus)
+}
+
 pub fn Flow.total(flows: [Flow]) -> Flow {
+  claim result.is_total_of(flows)
+
   var sum = Flow {}
   for flow in flows { sum.add(flow) }
   sum
@@ -64,7 +111,35 @@ pub data Activity {
 
 pub Activity is Json
 
+// The charges of the closings that were booked in the period.
+pub spec fn cents_charged(whole: Book, period: Period) -> Int {
+  whole.closings.sum(closing => if period.start <= closing.booked_on < period.end {
+    closing.settlement.value.charge.units
+  } else {
+    0
+  })
+}
+
+// The charges of the closings that were reopened in it.
+pub spec fn cents_credited(whole: Book, period: Period) -> Int {
+  whole.closings.sum(
+    closing => if closing.booked_on < period.end
+        and closing.reopened_on is some(day)
+        and period.start <= day < period.end {
+      closing.settlement.value.charge.units
+    } else {
+      0
+    }
+  )
+}
+
 pub fn Activity.of(whole: Book, period: Period) -> Activity {
+  claim result.dry_grams.is_right_for(whole, period)
+
+  // Each closing is charged once, at its own amount, and reopening it credits just that amount.
+  claim result.charged.units == cents_charged(whole, period)
+  claim result.credited.units == cents_credited(whole, period)
+
   // A job that didn't close in a period costs nothing in it, however much is missing.
   claim if every closing in whole.closings {
     not (period.start <= closing.booked_on < period.end)
@@ -80,7 +155,7 @@ pub fn Activity.of(whole: Book, period: Period) -> Activity {
     booked.entries.filter(entry => period.has(entry.booked_on) or period.has(entry.voided_on))
 
   Activity {
-    dry_grams: Flow.between(booked.before(period.start).balance(), booked.balance()),
+    dry_grams: Flow.of(whole, period),
     charged: closed.sum(closing => closing.settlement.value.charge),
     credited: reopened.sum(closing => closing.settlement.value.charge),
     weighings: entries.map(entry => entry.view()),
