@@ -11,6 +11,7 @@ import server/verbs { Verbs }
 import ./access { Clerk, Jobs, User }
 import ./balance { Balance }
 import ./book { Book, Closing, DispatchView, Entry, EntryView }
+import ./bookings { Bookings }
 import ./inputs { Name, Paging }
 import ./processes { Process }
 import ./settlement { Price, Settlement, Terms }
@@ -45,10 +46,11 @@ fn closings_in_force(user: User) -> sql.Rows<access.Closings> {
 }
 
 pub fn load_book(edit tx: Tx, user: User, job: Job) -> Book {
-  load_books(edit tx, user, [job])[0].1
+  var books = load_bookings(edit tx, user, [job]).by_job()
+  books.swap_remove(job.id.value) else Book {}
 }
 
-pub fn load_books(edit tx: Tx, user: User, wanted: [Job]) -> List<(Job, Book)> {
+pub fn load_bookings(edit tx: Tx, user: User, wanted: [Job]) -> Bookings {
   ids = wanted.map(job => job.id.value)
   entries = tx.all<Entry>(
     "select * from {access.visible_weighings(user)} where job_id = any({ids}) order by id"
@@ -57,16 +59,7 @@ pub fn load_books(edit tx: Tx, user: User, wanted: [Job]) -> List<(Job, Book)> {
     "select * from {access.visible_closings(user)} where job_id = any({ids}) order by id"
   )
 
-  var books = Map<Int, Book>()
-  for entry in entries {
-    books.get_or_insert(entry.job_id, Book {}).entries.push(entry)
-  }
-
-  for closing in closings {
-    books.get_or_insert(closing.job_id, Book {}).closings.push(closing)
-  }
-
-  wanted.map(job => (job, books.swap_remove(job.id.value) else Book {}))
+  Bookings { entries, closings }
 }
 
 type Status = open | closed

@@ -6,7 +6,7 @@ import ./book { Book, Closing, EntryView }
 import ./settlement { Money }
 
 // `end` is the first day after the period.
-pub data Period { start: Date, end: Date }
+pub data Period { start: Date, end: Date } where start <= end
 
 fn Period.has(self, day: Date?) -> Bool { day is some(date) and @start <= date < @end }
 
@@ -55,6 +55,9 @@ pub spec fn Flow.is_right_for(self, whole: Book, period: Period) -> Bool {
 
 fn Flow.of(whole: Book, period: Period) -> Flow {
   claim result.is_right_for(whole, period)
+  claim if whole.before(period.start) == whole.before(period.end) and result.opening_held == 0 {
+    result == Flow {}
+  }
 
   Flow.between(whole.before(period.start).balance(), whole.before(period.end).balance())
 }
@@ -140,6 +143,11 @@ pub fn Activity.of(whole: Book, period: Period) -> Activity {
   claim result.charged.units == cents_charged(whole, period)
   claim result.credited.units == cents_credited(whole, period)
 
+  // A statement leaves out an empty line, so that mustn't hide anything.
+  claim if result.is_empty() {
+    result.dry_grams == Flow {} and result.charged == 0 and result.credited == 0
+  }
+
   // A job that didn't close in a period costs nothing in it, however much is missing.
   claim if every closing in whole.closings {
     not (period.start <= closing.booked_on < period.end)
@@ -153,16 +161,56 @@ pub fn Activity.of(whole: Book, period: Period) -> Activity {
   reopened = booked.closings.filter(closing => period.has(closing.reopened_on))
   entries =
     booked.entries.filter(entry => period.has(entry.booked_on) or period.has(entry.voided_on))
+  closings = booked.closings.filter(
+    closing => period.has(closing.booked_on) or period.has(closing.reopened_on)
+  )
+
+  prove if entries.is_empty() and closings.is_empty() { whole.before(period.start) == booked } by {
+    quiet_period_changes_nothing(whole, period)
+  }
 
   Activity {
     dry_grams: Flow.of(whole, period),
     charged: closed.sum(closing => closing.settlement.value.charge),
     credited: reopened.sum(closing => closing.settlement.value.charge),
     weighings: entries.map(entry => entry.view()),
-    closings: booked.closings.filter(
-      closing => period.has(closing.booked_on) or period.has(closing.reopened_on)
-    ),
+    closings,
   }
+}
+
+proof fn quiet_period_changes_nothing(whole: Book, period: Period) {
+  require every entry in whole.before(period.end).entries {
+    not period.has(entry.booked_on) and not period.has(entry.voided_on)
+  }
+
+  require every closing in whole.before(period.end).closings {
+    not period.has(closing.booked_on) and not period.has(closing.reopened_on)
+  }
+
+  claim whole.before(period.start) == whole.before(period.end)
+
+  prove every entry in whole.entries {
+    if entry.booked_on < period.end {
+      entry.booked_on < period.start and not period.has(entry.voided_on)
+    }
+  }
+
+  prove every closing in whole.closings {
+    if closing.booked_on < period.end {
+      closing.booked_on < period.start and not period.has(closing.reopened_on)
+    }
+  }
+
+  filter_same(
+    whole.entries,
+    entry => entry.booked_on < period.start,
+    entry => entry.booked_on < period.end,
+  )
+  filter_same(
+    whole.closings,
+    closing => closing.booked_on < period.start,
+    closing => closing.booked_on < period.end,
+  )
 }
 
 pub fn Activity.is_empty(self) -> Bool {

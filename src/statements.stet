@@ -9,23 +9,19 @@ import server/verbs { Verbs }
 import ./access { User }
 import ./calendar
 import ./jobs { Job }
-import ./period { Activity, Flow, Period }
-import ./settlement { Money }
+import ./monthly { Figures }
+import ./period { Period }
 import ./workshops { Workshop }
 
 pub fn add_routes(edit router: http.Router<Text>) {
   router.query("GET /workshops/:id/statements/:month", show_statement)
 }
 
-data Line is Json { job: Flat<Job>, activity: Flat<Activity> }
-
 data Statement is Json {
   workshop: Workshop,
   month: YearMonth,
   is_final: Bool,
-  dry_grams: Flow,
-  amount_due: Money,
-  jobs: List<Line>,
+  figures: Flat<Figures>,
 }
 
 fn show_statement(user: User, edit tx: Tx, id: Int, month: YearMonth) -> Statement {
@@ -34,18 +30,10 @@ fn show_statement(user: User, edit tx: Tx, id: Int, month: YearMonth) -> Stateme
   next_month = month.plus_months(1) else panic("a month that has begun isn't the last there is")
   days = Period { start: month.first_day(), end: next_month.first_day() }
 
-  lines = jobs.load_books(edit tx, user, unsettled_jobs(edit tx, user, workshop, days))
-    .map(((job, booked)) => Line { job: Flat(job), activity: Flat(Activity.of(booked, days)) })
-    .filter(line => not line.activity.value.is_empty())
-
-  Statement {
-    workshop,
-    month,
-    is_final: calendar.is_over(month),
-    dry_grams: Flow.total(lines.map(line => line.activity.value.dry_grams)),
-    amount_due: lines.sum(line => line.activity.value.charged - line.activity.value.credited),
-    jobs: lines,
-  }
+  unsettled = unsettled_jobs(edit tx, user, workshop, days)
+  figures =
+    Figures.of(workshop.id.value, unsettled, jobs.load_bookings(edit tx, user, unsettled), days)
+  Statement { workshop, month, is_final: calendar.is_over(month), figures: Flat(figures) }
 }
 
 // Leaves out jobs that were closed for the whole period, so that old years aren't read again.
