@@ -1,4 +1,6 @@
 // All that has been booked on one job. Balances are worked out from this, and never stored.
+part proofs/book
+
 import format { Flat }
 import json { Json }
 import sql { Row }
@@ -72,6 +74,35 @@ fn Entry.before(self, day: Date) -> Entry {
 fn Closing.before(self, day: Date) -> Closing {
   if @reopened_on is some(reopened) and reopened < day { return self }
   Closing { ..self, reopened_on: none, reopened_by: none }
+}
+
+// Whether `later` differs from this book only by what's dated `day` or after: new entries and
+// closings, voids and reopenings. The database allows no other change to a finished month's rows.
+pub spec fn Book.only_changes_from(self, day: Date, later: Book) -> Bool {
+  entries = @entries.filter(entry => entry.booked_on < day)
+  later_entries = later.entries.filter(entry => entry.booked_on < day)
+  closings = @closings.filter(closing => closing.booked_on < day)
+  later_closings = later.closings.filter(closing => closing.booked_on < day)
+  entries.size == later_entries.size
+    and closings.size == later_closings.size
+    and (every at, entry in entries { entry.is_kept_or_voided_from(day, later_entries[at]) })
+    and (every at, closing in closings {
+      closing.is_kept_or_reopened_from(day, later_closings[at])
+    })
+}
+
+spec fn Entry.is_kept_or_voided_from(self, day: Date, later: Entry) -> Bool {
+  later == self
+    or (later.voided_on is some(voided)
+      and voided >= day
+      and self == Entry { ..later, voided_on: none, voided_by: none })
+}
+
+spec fn Closing.is_kept_or_reopened_from(self, day: Date, later: Closing) -> Bool {
+  later == self
+    or (later.reopened_on is some(reopened)
+      and reopened >= day
+      and self == Closing { ..later, reopened_on: none, reopened_by: none })
 }
 
 pub spec fn Entry.counted_before(self, day: Date) -> Bool {

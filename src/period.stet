@@ -59,7 +59,9 @@ fn Flow.of(whole: Book, period: Period) -> Flow {
     result == Flow {}
   }
 
-  Flow.between(whole.before(period.start).balance(), whole.before(period.end).balance())
+  booked = whole.before(period.end)
+  proof book.cut_twice(whole, period.start, period.end)
+  Flow.between(booked.before(period.start).balance(), booked.balance())
 }
 
 fn Flow.between(first: Balance, last: Balance) -> Flow {
@@ -148,6 +150,8 @@ pub fn Activity.of(whole: Book, period: Period) -> Activity {
     result.dry_grams == Flow {} and result.charged == 0 and result.credited == 0
   }
 
+  claim if whole.before(period.end) == (Book {}) { result.is_empty() }
+
   // A job that didn't close in a period costs nothing in it, however much is missing.
   claim if every closing in whole.closings {
     not (period.start <= closing.booked_on < period.end)
@@ -211,6 +215,16 @@ proof fn quiet_period_changes_nothing(whole: Book, period: Period) {
     closing => closing.booked_on < period.start,
     closing => closing.booked_on < period.end,
   )
+}
+
+// Nothing that's dated after a period changes its figures, or the rows that it lists.
+pub proof fn activity_is_final(earlier: Book, later: Book, period: Period) {
+  require earlier.only_changes_from(period.end, later)
+  claim if Activity.of(earlier, period) returns first and Activity.of(later, period) returns again {
+    again == first
+  }
+
+  book.earlier_days_are_kept(earlier, later, period.end)
 }
 
 pub fn Activity.is_empty(self) -> Bool {

@@ -1,0 +1,48 @@
+// Lemmas about cutting a book off at a day.
+part of book
+
+pub proof fn cut_twice(whole: Book, start: Date, end: Date) {
+  require start <= end
+  claim whole.before(end).before(start) == whole.before(start)
+
+  entries_cut_twice(whole.entries, start, end)
+  closings_cut_twice(whole.closings, start, end)
+  spec cut = whole.before(end)
+  prove cut.entries
+    == whole.entries.filter(entry => entry.booked_on < end).map(entry => entry.before(end))
+  prove cut.closings
+    == whole.closings.filter(closing => closing.booked_on < end).map(closing => closing.before(end))
+  prove cut.before(start).entries == whole.before(start).entries
+  prove cut.before(start).closings == whole.before(start).closings
+}
+
+proof fn entries_cut_twice(entries: [Entry], start: Date, end: Date) {
+  require start <= end
+  claim entries
+      .filter(entry => entry.booked_on < end)
+      .map(entry => entry.before(end))
+      .filter(entry => entry.booked_on < start)
+      .map(entry => entry.before(start))
+    == entries.filter(entry => entry.booked_on < start).map(entry => entry.before(start))
+
+  if entries.size > 0 { entries_cut_twice(entries[..entries.size - 1], start, end) }
+}
+
+proof fn closings_cut_twice(closings: [Closing], start: Date, end: Date) {
+  require start <= end
+  claim closings
+      .filter(closing => closing.booked_on < end)
+      .map(closing => closing.before(end))
+      .filter(closing => closing.booked_on < start)
+      .map(closing => closing.before(start))
+    == closings.filter(closing => closing.booked_on < start).map(closing => closing.before(start))
+
+  if closings.size > 0 {
+    closings_cut_twice(closings[..closings.size - 1], start, end)
+  }
+}
+
+pub proof fn earlier_days_are_kept(earlier: Book, later: Book, day: Date) {
+  require earlier.only_changes_from(day, later)
+  claim later.before(day) == earlier.before(day)
+}
