@@ -52,6 +52,15 @@ pub data Book { entries: List<Entry> = [], closings: List<Closing> = [] }
 
 pub fn Book.is_closed(self) -> Bool { @closings.any(closing => closing.reopened_on is none) }
 
+// Returns the last day when a weighing was booked or voided.
+pub fn Book.last_entry_day(self) -> Date? {
+  claim every entry in @entries {
+    result is some(last) and entry.booked_on <= last and (entry.voided_on else last) <= last
+  }
+
+  @entries.map(entry => max(entry.booked_on, entry.voided_on else entry.booked_on)).max()
+}
+
 // Returns the book as it stood when `day` began.
 pub fn Book.before(self, day: Date) -> Book {
   claim result.weighed(entry => entry.voided_on is none)

@@ -6,7 +6,6 @@ import server/row
 import server/verbs { Verbs }
 import ./access { Clerk }
 import ./book { Closing }
-import ./calendar
 import ./jobs
 import ./reports
 
@@ -22,13 +21,15 @@ fn close_job(clerk: Clerk, edit tx: Tx, id: Int) -> Closing {
     fail error.conflict("weigh or reject this job's reports first", code: "reports_pending")
   }
 
-  settled = jobs.load_book(edit tx, clerk.user, job).settle(job.terms)
+  booked = jobs.load_book(edit tx, clerk.user, job)
+  settled = booked.settle(job.terms)
+  day = jobs.booking_day(edit tx, clerk, job, follows: booked.last_entry_day())
   row.required(tx.execute_one<Closing>("""
     insert into {access.closings_to_book(clerk)}
       (job_id, lost_grams, allowed_grams, excess_grams, charge, booked_on, booked_by)
     values
       ({job.id}, {settled.lost_grams}, {settled.allowed_grams}, {settled.excess_grams},
-       {settled.charge}, {calendar.today()}, {clerk.user.account_id})
+       {settled.charge}, {day}, {clerk.user.account_id})
     returning *
     """))
 }

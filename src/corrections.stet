@@ -6,7 +6,6 @@ import server/http
 import server/verbs { Verbs }
 import ./access { Clerk, Manager }
 import ./book { Closing, Entry, EntryView }
-import ./calendar
 import ./jobs
 
 pub fn add_routes(edit router: http.Router<Text>) {
@@ -16,12 +15,13 @@ pub fn add_routes(edit router: http.Router<Text>) {
 
 fn void_weighing(clerk: Clerk, edit tx: Tx, id: Int) -> EntryView {
   entry = error.found(tx.find<Entry>(access.visible_weighings(clerk.user), id))
-  _ = jobs.find_open(edit tx, clerk.user, entry.job_id)
+  job = jobs.find_open(edit tx, clerk.user, entry.job_id)
   if entry.voided_on is not none {
     fail error.conflict("that weighing has already been voided", code: "already_voided")
   }
 
-  voided = Entry { ..entry, voided_on: calendar.today(), voided_by: clerk.user.account_id }
+  day = jobs.booking_day(edit tx, clerk, job, follows: entry.booked_on)
+  voided = Entry { ..entry, voided_on: day, voided_by: clerk.user.account_id }
   tx.save(access.weighings_to_book(clerk), entry, voided)
 
   // Its report waits again, so the job can't close until that's weighed anew or rejected.
@@ -38,9 +38,10 @@ fn void_weighing(clerk: Clerk, edit tx: Tx, id: Int) -> EntryView {
 fn reopen_job(manager: Manager, edit tx: Tx, id: Int) -> Closing {
   clerk = manager.clerk
   job = jobs.find(edit tx, clerk.user, id)
+  day = jobs.booking_day(edit tx, clerk, job)
   reopened = tx.execute_one<Closing>("""
     update {access.closings_to_book(clerk)}
-    set reopened_on = {calendar.today()}, reopened_by = {clerk.user.account_id}
+    set reopened_on = {day}, reopened_by = {clerk.user.account_id}
     where job_id = {job.id} and reopened_on is null
     returning *
     """)

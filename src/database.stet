@@ -168,5 +168,44 @@ pub Migrations is db.Schema {
              old.booked_on, old.booked_by)
         """,
     ),
+
+    // Otherwise a statement could miss a credit, or skip a weighing as if its job were closed.
+    db_rules.on_insert(
+      "weighing_is_dated_in_order",
+      "weighing",
+      """
+        new.voided_on is null and not exists (
+          select 1 from closing
+          where closing.job_id = new.job_id and closing.reopened_on > new.booked_on)
+        """,
+    ),
+    db_rules.on_update(
+      "void_is_dated_in_order",
+      "weighing",
+      """
+        coalesce(new.voided_on >= new.booked_on, true) and not exists (
+          select 1 from closing
+          where closing.job_id = new.job_id and closing.reopened_on > new.voided_on)
+        """,
+    ),
+    db_rules.on_insert(
+      "closing_is_dated_in_order",
+      "closing",
+      """
+        new.reopened_on is null
+        and not exists (
+          select 1 from closing
+          where closing.job_id = new.job_id and closing.reopened_on > new.booked_on)
+        and not exists (
+          select 1 from weighing
+          where weighing.job_id = new.job_id
+            and greatest(weighing.booked_on, weighing.voided_on) > new.booked_on)
+        """,
+    ),
+    db_rules.on_update(
+      "reopening_is_dated_in_order",
+      "closing",
+      "coalesce(new.reopened_on >= new.booked_on, true)",
+    ),
   ]
 }

@@ -3,6 +3,7 @@ import error
 import format { Flat }
 import json { Json }
 import sql { Row }
+import time { Date }
 import server/db { Page, Tx }
 import server/http { Created }
 import server/row
@@ -12,6 +13,7 @@ import ./access { Clerk, Jobs, User }
 import ./balance { Balance }
 import ./book { Book, Closing, DispatchView, Entry, EntryView }
 import ./bookings { Bookings }
+import ./calendar
 import ./inputs { Name, Paging }
 import ./processes { Process }
 import ./settlement { Price, Settlement, Terms }
@@ -39,6 +41,19 @@ pub fn find_open(edit tx: Tx, user: User, id: Int) -> Job {
   }
 
   job
+}
+
+// Returns the date for something that's booked on the job now. That's today, unless the clock has
+// gone back: statements need a job's closings and reopenings in order with all else on it.
+// `follows` is the date of any weighing that it has to come after.
+pub fn booking_day(edit tx: Tx, clerk: Clerk, job: Job, follows: Date? = none) -> Date {
+  last_closed_or_reopened = tx.one<Date>("""
+    select greatest(booked_on, reopened_on) as day from {access.visible_closings(clerk.user)}
+    where job_id = {job.id} order by day desc limit 1
+    """)
+
+  today = calendar.today()
+  max(today, max(last_closed_or_reopened else today, follows else today))
 }
 
 fn closings_in_force(user: User) -> sql.Rows<access.Closings> {

@@ -98,3 +98,17 @@ pub fn database_refuses(write: Sql, rule: Str) -> Bool {
 
   false
 }
+
+// The start of a statement that books a dispatch of 10 grams. Its date and its account come next.
+pub const add_dispatch: Sql = """
+  insert into weighing
+    (job_id, kind, gross_grams, packaging_grams, moisture_percent, weighed_on, booked_on, booked_by)
+  select 1, 'dispatch', 10, 0, 0, '2027-01-01',
+  """
+
+// The same for a closing, which goes on with its figures, its date and its account.
+pub const add_closing: Sql = """
+  insert into closing
+    (job_id, lost_grams, allowed_grams, excess_grams, charge, booked_on, booked_by)
+  select 1,
+  """

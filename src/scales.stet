@@ -9,7 +9,6 @@ import server/row
 import server/verbs { Verbs }
 import ./access { Clerk }
 import ./book { Book, Entry, EntryView }
-import ./calendar
 import ./jobs { Job }
 import ./reports { Report }
 import ./weighing { Grams, Kind, Moisture }
@@ -60,7 +59,7 @@ fn refuse_surplus(earlier: Book, dry_grams: Int) {
 // An entry with no report is a dispatch.
 fn add_entry(edit tx: Tx, clerk: Clerk, job: Job, report: Report?, reading: Reading) -> Entry {
   kind = report?.kind else Kind.dispatch
-  today = calendar.today()
+  today = jobs.booking_day(edit tx, clerk, job)
   weighed_on = reading.weighed_on else today
   error.check(weighed_on <= today, "weighed_on can't be in the future")
   error.check(

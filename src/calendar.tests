@@ -1,0 +1,96 @@
+// Scenes in which the server's date goes back.
+import keys
+import sql
+import server/scenarios { day, kill, move_clock, start }
+import ./mill { admin, reading, with_server }
+
+with scenarios
+with Keys, keys.KeyChecks = mill.fake_keys()
+
+// Runs `step` on 1 April, and then sets the clock back to where it was in March.
+fn with_fast_clock(step: fn()) {
+  move_clock(day * 31)
+  step()
+  move_clock(day * -31)
+}
+
+test "a reopening is credited, even if the clock has gone back since the closing" {
+  with_server(() => {
+    job = mill.knitting_job()
+    _ = job.dispatch(reading(1000))
+    with_fast_clock(() => { _ = job.close() })
+    reopened = admin().post("/jobs/1/reopen", "")
+
+    move_clock(day * 31)
+    for month in ["2027-03", "2027-04"] {
+      expect job.statement(month).json_at("amount_due") == "0.00"
+    }
+
+    expect reopened.text_at("reopened_on") == "2027-04-01"
+  })
+}
+
+test "a job isn't closed before its last weighing, even if the clock has gone back" {
+  with_server(() => {
+    job = mill.knitting_job()
+    with_fast_clock(() => { _ = job.dispatch(reading(1000)) })
+    _ = job.close()
+
+    move_clock(day * 31)
+    april = job.statement("2027-04")
+    expect april.int_at("dry_grams.lost") == 1000 and april.json_at("amount_due") == "147.00"
+    expect job.statement("2027-03").json_at("amount_due") == "0.00"
+  })
+}
+
+test "nothing is dated while its job was closed, and no void before its weighing" {
+  with_server(() => {
+    (job, other) = (mill.knitting_job(), mill.knitting_job("Others"))
+    _ = job.dispatch(reading(1000))
+    _ = job.close()
+    with_fast_clock(() => {
+      _ = admin().post("/jobs/1/reopen", "")
+      _ = other.dispatch(reading(10))
+    })
+
+    expect job.dispatch(reading(10)).text_at("booked_on") == "2027-04-01"
+    expect job.clerk.post("/weighings/1/void", "").text_at("voided_on") == "2027-04-01"
+    expect job.clerk.post("/weighings/2/void", "").text_at("voided_on") == "2027-04-01"
+
+    // A clock that was fast doesn't hold anything else back.
+    expect other.dispatch(reading(10)).text_at("booked_on") == "2027-03-01"
+  })
+}
+
+test "the database refuses a job's dates out of order" {
+  with_server(() => {
+    job = mill.knitting_job()
+    _ = job.dispatch(reading(1000))
+    early_closing: Sql = "{mill.add_closing} 1000, 20, 980, 147, '2027-02-28', 1"
+    expect mill.database_refuses(early_closing, "closing_is_dated_in_order")
+    expect mill.database_refuses(
+      "update weighing set voided_on = '2027-02-28', voided_by = 1",
+      "void_is_dated_in_order",
+    )
+
+    _ = job.close()
+    expect mill.database_refuses(
+      "update closing set reopened_on = '2027-02-28', reopened_by = 1",
+      "reopening_is_dated_in_order",
+    )
+
+    with_fast_clock(() => { _ = admin().post("/jobs/1/reopen", "") })
+    expect mill.database_refuses(
+      "{mill.add_dispatch} '2027-03-31', 1",
+      "weighing_is_dated_in_order",
+    )
+    expect mill.database_refuses(
+      "update weighing set voided_on = '2027-03-31', voided_by = 1",
+      "void_is_dated_in_order",
+    )
+    expect mill.database_refuses(
+      "{mill.add_closing} 1000, 20, 980, 147, '2027-03-31', 1",
+      "closing_is_dated_in_order",
+    )
+  })
+}
