@@ -105,9 +105,15 @@ pub Workshops is row_ids.Table {
 
 pub fn workshops_to_manage(_: Manager) -> sql.Writable<Workshops, sql.Everyone> { Workshops.rows() }
 
+// Whoever reads a finished month's statement makes it final. The database lets nothing else about a
+// workshop change.
+pub fn workshops_to_make_final(user: User) -> sql.Writable<Workshops, sql.Everyone> {
+  id = user.workshop_id else return Workshops.rows()
+  Workshops.rows().where("id = {id}")
+}
+
 pub fn visible_workshops(user: User) -> sql.Rows<Workshops> {
-  id = user.workshop_id else return Workshops.rows().read_only()
-  Workshops.rows().where("id = {id}").read_only()
+  workshops_to_make_final(user).read_only()
 }
 
 // ## Allowances

@@ -94,3 +94,97 @@ test "the database refuses a job's dates out of order" {
     )
   })
 }
+
+// ## Final statements
+
+test "a final statement stays as it was when the clock is set back into its month" {
+  with_server(() => {
+    (job, other) = (mill.knitting_job(), mill.knitting_job("Others"))
+    _ = job.dispatch(reading(1000))
+    is_closed = each(false, true)
+    if is_closed { _ = job.close() }
+    var march = ""
+    with_fast_clock(() => { march = job.statement("2027-03").body })
+    expect march.contains(`"is_final":true`)
+
+    if is_closed {
+      expect admin().post("/jobs/1/reopen", "").text_at("reopened_on") == "2027-04-01"
+    } else {
+      expect job.dispatch(reading(500)).text_at("booked_on") == "2027-04-01"
+      expect job.bring_back("panels", reading(400)).text_at("booked_on") == "2027-04-01"
+      expect job.clerk.post("/weighings/1/void", "").text_at("voided_on") == "2027-04-01"
+      expect job.close().text_at("booked_on") == "2027-04-01"
+    }
+
+    expect job.statement("2027-03").body == march
+    expect job.statement("2027-04").json_at("amount_due")
+      == if is_closed { "-147.00" } else { "13.50" }
+    expect job.statement("2027-05").status() == 404
+
+    // Nobody was told that the other workshop's March was final.
+    expect other.dispatch(reading(10)).text_at("booked_on") == "2027-03-01"
+  })
+}
+
+test "a final statement stays as it was when the mill's time zone changes" {
+  with_server(() => {
+    job = mill.knitting_job()
+    kill()
+    move_clock(day * 30 + 8h)  // It's 01:00 on 1 April at the mill, and still March in UTC.
+    start(["MILL_TIME_ZONE=Asia/Ulaanbaatar"])
+    march = job.statement("2027-03")
+    expect march.json_at("is_final") == "true"
+
+    start(["MILL_TIME_ZONE=UTC"])
+    expect job.dispatch(reading(10)).text_at("booked_on") == "2027-04-01"
+    expect job.statement("2027-03").body == march.body
+  })
+}
+
+test "asking for a month that isn't over, or for another workshop's, makes nothing final" {
+  with_server(() => {
+    (job, other) = (mill.knitting_job(), mill.knitting_job("Others"))
+    for month in ["2027-02", "2027-03", "2027-04", "2026-01"] { _ = job.statement(month) }
+    with_fast_clock(() => {
+      expect other.workshop.client.get("/workshops/1/statements/2027-03").status() == 404
+    })
+
+    expect job.dispatch(reading(10)).text_at("booked_on") == "2027-03-01"
+  })
+}
+
+test "the database refuses any change to a final statement" {
+  with_server(() => {
+    job = mill.knitting_job()
+    _ = job.dispatch(reading(1000))
+    is_closed = each(false, true)
+    if is_closed { _ = job.close() }
+    with_fast_clock(() => { _ = job.statement("2027-03") })
+
+    if is_closed {
+      expect mill.database_refuses(
+        "update closing set reopened_on = '2027-03-31', reopened_by = 1",
+        "reopening_is_in_open_month",
+      )
+      return
+    }
+
+    expect mill.database_refuses("{mill.add_dispatch} '2027-03-31', 1", "weighing_is_in_open_month")
+    expect mill.database_refuses(
+      "update weighing set voided_on = '2027-03-31', voided_by = 1",
+      "void_is_in_open_month",
+    )
+    expect mill.database_refuses(
+      "{mill.add_closing} 1000, 20, 980, 147, '2027-03-31', 1",
+      "closing_is_in_open_month",
+    )
+    changes: List<Sql> = [
+      "final_through = null",
+      "final_through = '2027-02-28'",
+      "name = 'Weavers'",
+    ]
+    for change in changes {
+      expect mill.database_refuses("update workshop set {change}", "workshop_is_only_made_final")
+    }
+  })
+}

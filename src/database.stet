@@ -207,5 +207,52 @@ pub Migrations is db.Schema {
       "closing",
       "coalesce(new.reopened_on >= new.booked_on, true)",
     ),
+
+    // Nothing that a final statement shows can change.
+    db.step("add_final_through", "alter table workshop add column final_through date"),
+    db_rules.on_update(
+      "workshop_is_only_made_final",
+      "workshop",
+      """
+        (new.id, new.name) = (old.id, old.name)
+        and (old.final_through is null or new.final_through >= old.final_through)
+        """,
+    ),
+    db_rules.on_insert(
+      "weighing_is_in_open_month",
+      "weighing",
+      """
+        not exists (
+          select 1 from job join workshop on workshop.id = job.workshop_id
+          where job.id = new.job_id and workshop.final_through >= new.booked_on)
+        """,
+    ),
+    db_rules.on_update(
+      "void_is_in_open_month",
+      "weighing",
+      """
+        not exists (
+          select 1 from job join workshop on workshop.id = job.workshop_id
+          where job.id = new.job_id and workshop.final_through >= new.voided_on)
+        """,
+    ),
+    db_rules.on_insert(
+      "closing_is_in_open_month",
+      "closing",
+      """
+        not exists (
+          select 1 from job join workshop on workshop.id = job.workshop_id
+          where job.id = new.job_id and workshop.final_through >= new.booked_on)
+        """,
+    ),
+    db_rules.on_update(
+      "reopening_is_in_open_month",
+      "closing",
+      """
+        not exists (
+          select 1 from job join workshop on workshop.id = job.workshop_id
+          where job.id = new.job_id and workshop.final_through >= new.reopened_on)
+        """,
+    ),
   ]
 }

@@ -43,17 +43,17 @@ pub fn find_open(edit tx: Tx, user: User, id: Int) -> Job {
   job
 }
 
-// Returns the date for something that's booked on the job now. That's today, unless the clock has
-// gone back: statements need a job's closings and reopenings in order with all else on it.
-// `follows` is the date of any weighing that it has to come after.
+// Returns the date for something that's booked on the job now. Statements need a job's closings and
+// reopenings in order with all else on it, so `follows` is the date of any weighing that this has
+// to come after.
 pub fn booking_day(edit tx: Tx, clerk: Clerk, job: Job, follows: Date? = none) -> Date {
+  final_through = workshops.hold_final_through(edit tx, clerk, job.workshop_id)
   last_closed_or_reopened = tx.one<Date>("""
     select greatest(booked_on, reopened_on) as day from {access.visible_closings(clerk.user)}
     where job_id = {job.id} order by day desc limit 1
     """)
 
-  today = calendar.today()
-  max(today, max(last_closed_or_reopened else today, follows else today))
+  calendar.day_to_book(calendar.today(), final_through, [last_closed_or_reopened, follows])
 }
 
 fn closings_in_force(user: User) -> sql.Rows<access.Closings> {

@@ -14,7 +14,8 @@ import ./period { Period }
 import ./workshops { Workshop }
 
 pub fn add_routes(edit router: http.Router<Text>) {
-  router.query("GET /workshops/:id/statements/:month", show_statement)
+  // It's safe to repeat, and only writes the first time that a finished month is asked for.
+  router.write("GET /workshops/:id/statements/:month", show_statement)
 }
 
 data Statement is Json {
@@ -24,16 +25,35 @@ data Statement is Json {
   figures: Flat<Figures>,
 }
 
-fn show_statement(user: User, edit tx: Tx, id: Int, month: YearMonth) -> Statement {
+// The rows are read after the statement is made final, so that they include every booking which was
+// under way at the time.
+fn show_statement(user: User, id: Int, month: YearMonth) -> Statement {
+  is_final = db.transaction(tx => make_final_if_over(edit tx, user, id, month))
+  db.snapshot(tx => load_statement(edit tx, user, id, month, is_final))
+}
+
+// Returns whether it's final. It's only called that once that's saved, since the clock could be set
+// back afterward.
+fn make_final_if_over(edit tx: Tx, user: User, id: Int, month: YearMonth) -> Bool {
+  final_through = workshops.final_through(edit tx, user, id)
+  if month.first_day() > calendar.day_to_book(calendar.today(), final_through, []) {
+    fail error.not_found("that month hasn't begun")
+  }
+
+  was_final = final_through is some(day) and month.last_day() <= day
+  becomes_final = not was_final and calendar.is_over(month)
+  if becomes_final { workshops.make_final(edit tx, user, id, month.last_day()) }
+  was_final or becomes_final
+}
+
+fn load_statement(edit tx: Tx, user: User, id: Int, month: YearMonth, is_final: Bool) -> Statement {
   workshop = error.found(tx.find<Workshop>(access.visible_workshops(user), id))
-  if month.first_day() > calendar.today() { fail error.not_found("that month hasn't begun") }
   next_month = month.plus_months(1) else panic("a month that has begun isn't the last there is")
   days = Period { start: month.first_day(), end: next_month.first_day() }
 
   unsettled = unsettled_jobs(edit tx, user, workshop, days)
-  figures =
-    Figures.of(workshop.id.value, unsettled, jobs.load_bookings(edit tx, user, unsettled), days)
-  Statement { workshop, month, is_final: calendar.is_over(month), figures: Flat(figures) }
+  figures = Figures.of(id, unsettled, jobs.load_bookings(edit tx, user, unsettled), days)
+  Statement { workshop, month, is_final, figures: Flat(figures) }
 }
 
 // Leaves out jobs that were closed for the whole period, so that old years aren't read again.
