@@ -55,6 +55,14 @@ pub fn knitting_job(name: Str = "Knitters") -> OpenJob {
   OpenJob { id: opener.post("/jobs", body).int_at("id"), clerk: opener, workshop: knitter }
 }
 
+// Opens a second job at the same workshop.
+pub fn OpenJob.another(self, process: Str = "knitting", price: Str = "150") -> OpenJob {
+  body = """
+    \{"workshop_id":{@workshop.id},"process":"{process}","yarn":"grey","price_per_dry_kg":{price}\}
+    """
+  OpenJob { ..self, id: @clerk.post("/jobs", body).int_at("id") }
+}
+
 // The body of a weighing, with 400 grams of packaging on top of `net_grams`.
 pub fn reading(net_grams: Int, moisture: Str = "0", on: Str? = none) -> Text {
   """
