@@ -1,4 +1,5 @@
 import keys
+import sql
 import tasks
 import server/scenarios
 import ./mill { reading, with_server }
@@ -83,5 +84,34 @@ test "a dispatch that races a closing is either settled or refused" {
     })
 
     expect (lost, sent) == (70, 201) or (lost, sent) == (0, 409)
+  })
+}
+
+test "the database refuses a closing whose figures aren't its own job's" {
+  with_server(() => {
+    (job, other) = (mill.knitting_job(), mill.knitting_job("Others"))
+    _ = job.dispatch(reading(1001, "12.5"))
+    _ = job.bring_back("panels", reading(501, "12.5"))
+    _ = other.dispatch(reading(5000))
+
+    wrong: List<(Sql, Str)> = [
+      ("5000, 18, 4982, 747.30", "closing_has_its_jobs_loss"),
+      ("437, 18, 419, 62.85", "closing_has_its_jobs_loss"),
+      ("436, 17, 419, 62.85", "closing_is_on_its_jobs_terms"),
+      ("436, 18, 436, 65.40", "closing_is_on_its_jobs_terms"),
+      ("436, 18, 418, 62.71", "closing_is_on_its_jobs_terms"),
+    ]
+
+    for (figures, rule) in wrong {
+      expect mill.database_refuses("{mill.add_closing} {figures}, '2027-03-01', 1", rule)
+    }
+
+    report = job.report("waste").int_at("id")
+    expect mill.database_refuses(
+      "{mill.add_closing} 436, 18, 418, 62.70, '2027-03-01', 1",
+      "closing_waits_for_reports",
+    )
+    _ = job.clerk.post("/reports/{report}/reject", `{"reason":"never came"}`)
+    expect job.close().json_at("charge") == "62.70"
   })
 }

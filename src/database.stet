@@ -254,5 +254,61 @@ pub Migrations is db.Schema {
           where job.id = new.job_id and workshop.final_through >= new.reopened_on)
         """,
     ),
+
+    // A closing's figures are worked out again from its own job's rows, so no route can charge a
+    // workshop for another's yarn, or on a stale reading of its own.
+    db_rules.on_insert(
+      "closing_has_its_jobs_loss",
+      "closing",
+      """
+        new.lost_grams = (
+          select greatest(0, sum(case when kind = 'dispatch'
+            then floor((gross_grams - packaging_grams) * (100 - moisture_percent) * 0.01)
+            else -ceil((gross_grams - packaging_grams) * (100 - moisture_percent) * 0.01) end))
+          from weighing where weighing.job_id = new.job_id and voided_on is null)
+        """,
+    ),
+    db_rules.on_insert(
+      "closing_is_on_its_jobs_terms",
+      "closing",
+      """
+        new.allowed_grams = ceil(
+          0.01 * (select allowance_percent from job where job.id = new.job_id) * (
+            select coalesce(
+              sum(floor((gross_grams - packaging_grams) * (100 - moisture_percent) * 0.01)), 0)
+            from weighing
+            where weighing.job_id = new.job_id and kind = 'dispatch' and voided_on is null))
+        and new.excess_grams = greatest(0, new.lost_grams - new.allowed_grams)
+        and new.charge = trunc(
+          0.001 * new.excess_grams * (select price_per_dry_kg from job where job.id = new.job_id), 2)
+        """,
+    ),
+    db_rules.on_insert(
+      "closing_waits_for_reports",
+      "closing",
+      "not exists (select 1 from report where report.job_id = new.job_id and status = 'pending')",
+    ),
+
+    // A workshop can't clear yarn or a charge on its own word.
+    db_rules.on_insert(
+      "weighed_by_the_mill",
+      "weighing",
+      "not exists (select 1 from account where account.id = new.booked_by and role = 'workshop')",
+    ),
+    db_rules.on_update(
+      "voided_by_the_mill",
+      "weighing",
+      "not exists (select 1 from account where account.id = new.voided_by and role = 'workshop')",
+    ),
+    db_rules.on_insert(
+      "closed_by_the_mill",
+      "closing",
+      "not exists (select 1 from account where account.id = new.booked_by and role = 'workshop')",
+    ),
+    db_rules.on_update(
+      "reopened_by_the_mill",
+      "closing",
+      "not exists (select 1 from account where account.id = new.reopened_by and role = 'workshop')",
+    ),
   ]
 }
