@@ -1,0 +1,270 @@
+// The service against running totals, as a clerk would keep them on paper. Percentages and money
+// are in hundredths here, and nothing is worked out by the service's own code.
+import keys
+import random
+import time
+import server/scenarios { Reply, day, kill, move_clock, start }
+import ./mill { OpenJob, admin, reading, with_server }
+
+with scenarios
+with Keys, keys.KeyChecks = mill.fake_keys()
+
+type NetGrams = Int where 1 <= it <= 50_000
+type Moisture = Int where 0 <= it <= 9999
+type Allowance = Int where 0 <= it <= 10_000
+type Price = Int where 0 <= it <= 1_000_000_000
+type Back = panels | processed_yarn | leftover_yarn | waste
+
+data Parcel { net: NetGrams, moisture: Moisture }
+data Terms { allowance: Allowance, price: Price }
+
+// `void` counts back from the job's last weighing. `read_statements` makes finished months final.
+type Action =
+  | send(Parcel)
+  | bring_back(Back, Parcel)
+  | void(u8)
+  | close
+  | reopen
+  | next_month
+  | set_clock_back
+  | read_statements
+  | crash
+
+// Jobs 0 and 1 are at one workshop, and job 2 is at another.
+type Which = Int where 0 <= it <= 2
+type Steps = List<(Which, Action)> where it.size <= 16
+
+// ## The paper
+
+data Slip { id: Int, out: Int = 0, back: Int = 0, is_waste: Bool = false }
+
+// `cents` has what the job was charged in each month, less what it was credited.
+data Paper {
+  job: OpenJob,
+  terms: Terms,
+  slips: List<Slip> = [],
+  charged: Int? = none,
+  cents: Map<Text, Int> = Map(),
+}
+
+fn Paper.is_open(self) -> Bool { @charged is none }
+fn Paper.sent(self) -> Int { @slips.sum(slip => slip.out) }
+fn Paper.back(self) -> Int { @slips.sum(slip => slip.back) }
+fn Paper.waste(self) -> Int { @slips.filter(slip => slip.is_waste).sum(slip => slip.back) }
+fn Paper.missing(self) -> Int { max(@sent() - @back(), 0) }
+fn Paper.surplus(self) -> Int { max(@back() - @sent(), 0) }
+
+fn Paper.held(self) -> Int {
+  if @is_open() { @missing() } else { 0 }
+}
+
+fn Paper.lost(self) -> Int { @missing() - @held() }
+
+fn Paper.excess_cents(self) -> Int {
+  max(@missing() - (@sent() * @terms.allowance + 9999) / 10_000, 0) * @terms.price / 1000
+}
+
+fn decimal(hundredths: Int) -> Text { "{hundredths / 100}.{(hundredths % 100).zero_pad(2)}" }
+
+fn cents_at(reply: Reply, path: Str) -> Int {
+  reply.json_at(path).replace(".", "").to_int() else panic("it's an amount")
+}
+
+fn month_at(reply: Reply, path: Str) -> Text { reply.text_at(path).first_bytes(7) }
+
+// ## The actions
+
+fn Paper.open(workshop_job: OpenJob, terms: Terms) -> Paper {
+  _ = admin().put("/processes/dyeing", "\{\"allowance_percent\":{decimal(terms.allowance)}\}")
+  Paper { job: workshop_job.another("dyeing", decimal(terms.price)), terms }
+}
+
+fn Paper.send(edit self, parcel: Parcel) {
+  reply = @job.dispatch(reading(parcel.net, decimal(parcel.moisture)))
+  expect reply.status() == if @is_open() { 201 } else { 409 }
+  if not @is_open() { return }
+
+  @slips.push(Slip {
+    id: reply.int_at("id"),
+    out: parcel.net * (10_000 - parcel.moisture) / 10_000,
+  })
+}
+
+fn Paper.bring_back(edit self, kind: Back, parcel: Parcel) {
+  if not @is_open() {
+    expect @job.report(kind.name).status() == 409
+    return
+  }
+
+  body = mill.accepting_surplus(reading(parcel.net, decimal(parcel.moisture)))
+  id = @job.bring_back(kind.name, body).int_at("id")
+  back = (parcel.net * (10_000 - parcel.moisture) + 9999) / 10_000
+  @slips.push(Slip { id, back, is_waste: kind is :waste })
+}
+
+fn Paper.void(edit self, from_last: Int) {
+  if @slips.is_empty() { return }
+  at = @slips.size - 1 - from_last % @slips.size
+  reply = @job.clerk.post("/weighings/{@slips[at].id}/void", "")
+  expect reply.status() == if @is_open() { 200 } else { 409 }
+  if not @is_open() { return }
+
+  if @slips[at].back > 0 {
+    _ = @job.clerk.post("/reports/{reply.int_at("report_id")}/reject", `{"reason":"a slip"}`)
+  }
+
+  @slips.remove(at)
+}
+
+fn Paper.close(edit self) {
+  reply = @job.close()
+  expect reply.status() == if @is_open() { 200 } else { 409 }
+  if not @is_open() { return }
+
+  charge = @excess_cents()
+  expect cents_at(reply, "charge") == charge
+  @charged = charge
+  @cents.get_or_insert(month_at(reply, "booked_on"), 0) += charge
+}
+
+fn Paper.reopen(edit self) {
+  reply = admin().post("/jobs/{@job.id}/reopen", "")
+  expect reply.status() == if @is_open() { 409 } else { 200 }
+  charge = @charged.take() else return
+  @cents.get_or_insert(month_at(reply, "reopened_on"), 0) -= charge
+}
+
+// ## The checks
+
+// `grams` gives one of the figures of a balance.
+fn Paper.check_grams(self, grams: fn(Str) -> Int) {
+  expect grams("sent") == @sent() and grams("lost") == @lost() and grams("surplus") == @surplus()
+  expect grams("returned") + grams("waste") == @back() - @surplus()
+  expect @waste() - @surplus() <= grams("waste") <= @waste()
+}
+
+fn Paper.check_page(self) {
+  page = @job.show()
+  @check_grams(name => page.int_at("balance.{name}"))
+  expect page.int_at("balance.held") == @held()
+  if @is_open() {
+    expect cents_at(page, "if_closed_now.charge") == @excess_cents()
+  }
+}
+
+// A job's lines have to follow on from one another, and add up to what's on paper.
+fn Paper.check_lines(self, statements: [Reply]) {
+  var held = 0, totals = Map<Text, Int>()
+  for statement in statements {
+    lines = List.filled_by(statement.int_at("jobs.size"), at => "jobs.{at}")
+    line = lines.first_where(path => statement.int_at("{path}.id") == @job.id) else {
+      expect held == 0
+      continue
+    }
+
+    expect statement.int_at("{line}.dry_grams.opening_held") == held
+    held = statement.int_at("{line}.dry_grams.closing_held")
+    for name in ["sent", "returned", "waste", "lost", "surplus"] {
+      totals.get_or_insert(name, 0) += statement.int_at("{line}.dry_grams.{name}")
+    }
+  }
+
+  expect held == @held()
+  @check_grams(name => totals.get(name) else 0)
+}
+
+fn check_workshop(papers: [Paper], months: [Text]) {
+  statements = months.map(month => papers[0].job.statement(month))
+  for paper in papers { paper.check_lines(statements) }
+  for at, month in months {
+    expect cents_at(statements[at], "amount_due")
+      == papers.sum(paper => paper.cents.get(month) else 0)
+  }
+
+  expect statements.sum(one => one.int_at("dry_grams.sent")) == papers.sum(paper => paper.sent())
+  expect statements.sum(one => cents_at(one, "amount_due"))
+    == papers.sum(paper => paper.charged else 0)
+}
+
+// ## The tests
+
+fn this_month() -> Text { "{time.date(Clock.now()).year_month()}" }
+
+fn play(terms: [Terms; 3], steps: [(Which, Action)]) {
+  with_server(() => {
+    (dyers, others) = (mill.knitting_job("Dyers"), mill.knitting_job("Others"))
+    var papers = [
+      Paper.open(dyers, terms[0]),
+      Paper.open(dyers, terms[1]),
+      Paper.open(others, terms[2]),
+    ]
+    var months: List<Text> = [this_month()], now = 0, issued = List<(Which, Text, Text)>()
+    for (which, action) in steps {
+      match action {
+        :send(parcel) => papers[which].send(parcel)
+        :bring_back(kind, parcel) => papers[which].bring_back(kind, parcel)
+        :void(from_last) => papers[which].void(from_last)
+        :close => papers[which].close()
+        :reopen => papers[which].reopen()
+        :next_month => {
+          move_clock(day * 31)
+          months.push_unique(this_month())
+          now += 1
+        }
+        :set_clock_back => if now > 0 {
+          move_clock(day * -31)
+          now -= 1
+        }
+        :read_statements => for month in months[..now] {
+          issued.push((which, month, papers[which].job.statement(month).body))
+        }
+        :crash => {
+          kill()
+          start([])
+        }
+      }
+
+      papers[which].check_page()
+    }
+
+    for (which, month, body) in issued { expect papers[which].job.statement(month).body == body }
+    move_clock(day * 31 * (months.size - 1 - now))
+    check_workshop(papers[..2], months)
+    check_workshop(papers[2..], months)
+  })
+}
+
+test "statements agree with the paper, and never change once they're final" (
+  terms: [Terms; 3],
+  steps: Steps,
+) {
+  set_time_limit(5m)
+  play(terms, steps)
+}
+
+// Generated steps are few, and seldom reach a charge. These are like a mill's, with a bad clock.
+fn likely_action(edit rng: random.Rng) -> Action {
+  moisture = 800 + rng.below(1000)
+  match rng.below(20) {
+    0..=4 => :send(Parcel { net: 5000 + rng.below(5000), moisture })
+    5..=8 => :bring_back(Back.all[rng.below(4)], Parcel { net: 1 + rng.below(9000), moisture })
+    9 | 10 => :void(u8(rng.below(5)))
+    11 | 12 => :close
+    13..=15 => :reopen
+    16 | 17 => :next_month
+    18 => :read_statements
+    else => :set_clock_back
+  }
+}
+
+test "they also do through a long run of likely steps" {
+  set_time_limit(5m)
+  var rng = random.new(each(1, 2, 3, 4))
+  terms = [
+    Terms { allowance: 175, price: 14_999 },
+    Terms { allowance: 0, price: 8333 },
+    Terms { allowance: 1201, price: 21_050 },
+  ]
+
+  play(terms, List.filled_by(200, _ => (Which(rng.below(3)), likely_action(edit rng))))
+}
