@@ -1,8 +1,10 @@
 // Tests of the whole service, across its routes.
 import json
 import server/access_test { Customer }
-import server/scenarios { day, kill, move_clock, start }
+import server/request_search
+import server/scenarios { Reply }
 import server/test_db
+import server/two_worlds
 import ./mill { admin, reading, with_server }
 
 with scenarios
@@ -55,4 +57,56 @@ test "each route keeps workshops apart, and none lets one book anything" {
     [:shared("GET /processes")],
     read_rows: test_db.rows,
   )
+}
+
+// Plays `secret` on another workshop's job in one world and not in the other, and compares all that
+// a workshop is sent in each.
+fn expect_hidden(except: [Str] = [], secret: concurrent fn(mill.OpenJob) -> Reply) {
+  two_worlds.run(with_server, except: except, worlds => {
+    (rival, own) = (mill.knitting_job("Rivals"), mill.knitting_job())
+    for job in [rival, own] {
+      _ = job.dispatch(reading(5000, "15"))
+      _ = job.bring_back("panels", reading(1000, "10"))
+    }
+
+    _ = worlds.secretly(
+      owner: rival.workshop.client,
+      outsiders: [own.workshop.client],
+      () => secret(rival),
+    )
+    worlds.also_get([
+      "/workshops/1/statements/2027-03",
+      "/workshops/2/statements/2027-03",
+      "/workshops/1/statements/2027-04",
+      "/jobs?status=closed",
+      "/jobs?status=open&limit=1",
+      "/reports?status=pending",
+      "/reports?limit=1",
+    ])
+  })
+}
+
+test "a workshop can't tell that another was sent yarn, had a weighing voided or was charged" {
+  set_time_limit(5m)
+  expect_hidden(rival => {
+    _ = rival.dispatch(reading(7000))
+    _ = rival.clerk.post("/weighings/1/void", "")
+    rival.close()
+  })
+}
+
+// Ids are shared by the whole mill, so a new report's id tells how many others there are. That's an
+// open question in NOTES.md.
+test "a workshop can't tell what another has reported" {
+  set_time_limit(5m)
+  expect_hidden(except: ["POST /jobs/:id/reports"], rival => {
+    _ = rival.bring_back("waste", reading(30))
+    rival.report("leftover_yarn")
+  })
+}
+
+// Each seed takes some ten seconds, so this has three. All 128 passed when it was written.
+test "no request breaks one of the database's rules, or gets a 500" {
+  set_time_limit(5m)
+  request_search.run(with_server, each(1, 2, 3), set_up_workshop, requests: 250)
 }
