@@ -218,40 +218,31 @@ pub Migrations is db.Schema {
         and (old.final_through is null or new.final_through >= old.final_through)
         """,
     ),
-    db_rules.on_insert(
-      "weighing_is_in_open_month",
-      "weighing",
+
+    // The lock makes a statement wait for a booking that's under way before it becomes final, or
+    // else has the booking start again. As rules of db_rules, which can't tie a weighing to its
+    // workshop, these would have all of the mill's bookings take turns.
+    db.step(
+      "book_in_open_months",
       """
-        not exists (
-          select 1 from job join workshop on workshop.id = job.workshop_id
-          where job.id = new.job_id and workshop.final_through >= new.booked_on)
-        """,
-    ),
-    db_rules.on_update(
-      "void_is_in_open_month",
-      "weighing",
-      """
-        not exists (
-          select 1 from job join workshop on workshop.id = job.workshop_id
-          where job.id = new.job_id and workshop.final_through >= new.voided_on)
-        """,
-    ),
-    db_rules.on_insert(
-      "closing_is_in_open_month",
-      "closing",
-      """
-        not exists (
-          select 1 from job join workshop on workshop.id = job.workshop_id
-          where job.id = new.job_id and workshop.final_through >= new.booked_on)
-        """,
-    ),
-    db_rules.on_update(
-      "reopening_is_in_open_month",
-      "closing",
-      """
-        not exists (
-          select 1 from job join workshop on workshop.id = job.workshop_id
-          where job.id = new.job_id and workshop.final_through >= new.reopened_on)
+        create function book_in_open_month() returns trigger language plpgsql as $$
+        begin
+          if (to_jsonb(new) ->> tg_argv[0])::date <= (
+            select final_through from workshop
+            where id = (select workshop_id from job where id = new.job_id) for share)
+          then
+            raise check_violation using constraint = tg_name;
+          end if;
+          return null;
+        end $$;
+        create trigger weighing_is_in_open_month after insert on weighing
+          for each row execute function book_in_open_month('booked_on');
+        create trigger void_is_in_open_month after update on weighing
+          for each row execute function book_in_open_month('voided_on');
+        create trigger closing_is_in_open_month after insert on closing
+          for each row execute function book_in_open_month('booked_on');
+        create trigger reopening_is_in_open_month after update on closing
+          for each row execute function book_in_open_month('reopened_on')
         """,
     ),
 

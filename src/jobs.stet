@@ -43,17 +43,24 @@ pub fn find_open(edit tx: Tx, user: User, id: Int) -> Job {
   job
 }
 
+data DateLimits is Row { final_through: Date?, last_closed_or_reopened: Date? }
+
 // Returns the date for something that's booked on the job now. Statements need a job's closings and
 // reopenings in order with all else on it, so `follows` is the date of any weighing that this has
 // to come after.
 pub fn booking_day(edit tx: Tx, clerk: Clerk, job: Job, follows: Date? = none) -> Date {
-  final_through = workshops.hold_final_through(edit tx, clerk, job.workshop_id)
-  last_closed_or_reopened = tx.one<Date>("""
-    select greatest(booked_on, reopened_on) as day from {access.visible_closings(clerk.user)}
-    where job_id = {job.id} order by day desc limit 1
-    """)
+  limits = row.required(tx.one<DateLimits>("""
+    select final_through, (
+        select max(greatest(booked_on, reopened_on)) from {access.visible_closings(clerk.user)}
+        where job_id = {job.id}
+      ) as last_closed_or_reopened
+    from {access.visible_workshops(clerk.user)} where id = {job.workshop_id}
+    """))
 
-  calendar.day_to_book(calendar.today(), final_through, [last_closed_or_reopened, follows])
+  calendar.day_to_book(calendar.today(), limits.final_through, [
+    limits.last_closed_or_reopened,
+    follows,
+  ])
 }
 
 fn closings_in_force(user: User) -> sql.Rows<access.Closings> {

@@ -1,9 +1,10 @@
 // Requests that overlap. A simulation tries few orders of a whole server's tasks, so these slow the
 // database down, and start one request at each point of the other.
 import keys
+import sql
 import tasks
 import server/db
-import server/scenarios { day, move_clock, set_peer, wait }
+import server/scenarios { Reply, day, move_clock, set_peer, wait }
 import server/test_db
 import ./mill { OpenJob, admin, reading, with_server }
 
@@ -114,30 +115,52 @@ test "a reopening and a second closing" {
   })
 }
 
+// ## A booking and the end of its month
+
+// Runs `statement` in a transaction that stays open for 300 round trips.
+fn hold_open(statement: Sql) {
+  with db.Pool = db.new_pool(), db.Db = test_db.of_scene() {
+    db.transaction(tx => {
+      _ = tx.execute_and_count(db.unchecked(statement))
+      for _ in 0..300 { _ = tx.one<Int>("select 1") }
+    })
+  }
+}
+
+fn read_march_in_april(job: OpenJob) -> Reply {
+  wait(round_trip * 100)
+  move_clock(day * 31)
+  job.statement("2027-03")
+}
+
 test "a statement isn't final until a booking that's under way has been saved" {
   with_server(() => {
     job = mill.knitting_job()
     set_peer("sql", :slow(round_trip))
-    (_, booked_on, march) = tasks.all(
-      () => with db.Pool = db.new_pool(), db.Db = test_db.of_scene() {
-        // This holds the dispatch up, after it has chosen its date.
-        db.transaction(tx => {
-          _ = tx.execute_and_count(db.unchecked("lock table weighing in exclusive mode"))
-          for _ in 0..300 { _ = tx.one<Int>("select 1") }
-        })
-      },
-      () => {
-        wait(round_trip * 20)
-        job.dispatch(reading(1000)).text_at("booked_on")
-      },
-      () => {
-        wait(round_trip * 100)
-        move_clock(day * 31)
-        job.statement("2027-03")
-      },
+    (_, march) = tasks.all(
+      () => hold_open("{mill.add_dispatch} '2027-03-01', 1"),
+      () => read_march_in_april(job),
     )
 
-    expect booked_on == "2027-03-01" and march.json_at("is_final") == "true"
-    expect march.int_at("dry_grams.sent") == 1000 and job.statement("2027-03").body == march.body
+    expect march.json_at("is_final") == "true" and march.int_at("dry_grams.sent") == 10
+    expect job.statement("2027-03").body == march.body
+  })
+}
+
+test "a booking that had only chosen its date goes into the next month" {
+  with_server(() => {
+    job = mill.knitting_job()
+    set_peer("sql", :slow(round_trip))
+    (_, booked, march) = tasks.all(
+      () => hold_open("lock table weighing in exclusive mode"),
+      () => {
+        wait(round_trip * 20)
+        job.dispatch(reading(1000))
+      },
+      () => read_march_in_april(job),
+    )
+
+    expect booked.text_at("booked_on") == "2027-04-01" and march.json_at("is_final") == "true"
+    expect job.statement("2027-03").body == march.body
   })
 }

@@ -5,10 +5,9 @@ import sql { Row }
 import time { Date }
 import server/db { Page, Tx }
 import server/http { Created }
-import server/row
 import server/row_ids { Id }
 import server/verbs { Verbs }
-import ./access { Clerk, Manager, User, Workshops }
+import ./access { Manager, User, Workshops }
 import ./inputs { Name, Paging }
 
 pub fn add_routes(edit router: http.Router<Text>) {
@@ -40,16 +39,6 @@ data Finality is Row { id: Int, final_through: Date? }
 
 pub fn final_through(edit tx: Tx, user: User, id: Int) -> Date? {
   error.found(tx.find<Finality>(access.visible_workshops(user), id)).final_through
-}
-
-// The same, for a booking. Its lock has `make_final` wait until the booking is saved, so a
-// statement that's read afterward can't miss it.
-pub fn hold_final_through(edit tx: Tx, clerk: Clerk, id: Int) -> Date? {
-  row.required(
-    tx.one<Finality>(
-      "select * from {access.workshops_to_make_final(clerk.user)} where id = {id} for share"
-    )
-  ).final_through
 }
 
 pub fn make_final(edit tx: Tx, user: User, id: Int, through: Date) {
