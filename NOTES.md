@@ -7,6 +7,7 @@ SPEC.md is silent on these. Each says what the service does until the owner deci
 - **Does waste use up the allowance?** No. Waste that a clerk has weighed is accounted for, and only fiber that never came back is a loss.
 - **What if more dry weight comes back than went out,** as when yarn takes up dye? It's shown as a surplus, apart from the grams returned. A job is settled as a whole, so its surplus offsets its later dispatches, but never another job's.
 - **Can yarn go straight from one workshop to the next?** Only if a clerk weighs it: as a return on one job, and a dispatch on the other.
+- **May a workshop tell how busy the others are?** Jobs, reports and weighings are numbered across the whole mill, so the gaps in its own ids tell how many the others have, though not whose or what. Hiding that would change the ids in the API.
 
 ## Rules that must always hold
 1. Every dry gram that we sent is returned, still held, recorded as waste or lost.
@@ -14,7 +15,7 @@ SPEC.md is silent on these. Each says what the service does until the owner deci
 3. A workshop pays only when a job closes, only for yarn that it held, and only for the loss beyond the allowance.
 4. What comes back is set against the job's oldest dispatch first.
 5. A workshop sees nothing of another's, and can't clear yarn from its account on its own word.
-6. Once a month is over, its statement doesn't change.
+6. Once a month is over, its statement doesn't change, even if the clock or the time zone is set back after it was given out.
 
 ## Other rules
 - A job is one process, on one yarn, at one workshop. Its price, and its process's allowance, are fixed when it opens. No allowance is built in, so a manager sets one before a process's first job.
@@ -23,7 +24,10 @@ SPEC.md is silent on these. Each says what the service does until the owner deci
 - A report counts only once a clerk has weighed it, even if it's of waste. The workshop's own `reported_grams` is just for comparison.
 - A job can't close while a report is pending, and at most 500 may be pending on one job.
 - A return of more than is held needs `accept_surplus`, unless it's over by at most a gram for each of the job's weighings.
-- The oldest dispatch is the one with the earliest `weighed_on`, and then the one entered first. That date is today unless the clerk gives an earlier one.
+- The oldest dispatch is the one with the earliest `weighed_on`, and then the one entered first. That date is the day of the entry unless the clerk gives an earlier one.
 - A statement goes by the day when something was entered, and not by `weighed_on`. It `is_final` five minutes after its month ends, and a month that hasn't begun has none.
+- The first `GET` of a finished month's statement saves that it's final, along with that workshop's earlier months. So the route has no `HEAD`. Reading one while the clock is wrongly ahead can't be undone.
+- If the server's date is on or before a final statement, that workshop's entries are dated the first day after it.
+- If the clock goes back, a closing still isn't dated before its job's last weighing or void, a void before its weighing, or anything before its job's last closing or reopening. It takes that later date.
 - A weighing can be voided while its job is open. Voiding a return makes its report pending again.
 - Reopening a job turns its loss back into yarn held, and credits its charge. A correction is on the statement of the month when it's made, so a figure there may be negative.

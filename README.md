@@ -58,12 +58,30 @@ A long list has a `next`, to pass as `?after=`. A write that's repeated with the
 
 ## What's proved, and what's tested
 
-Proved, for any weighings that the calculations are given:
-- The dry grams sent on a job equal those returned, held, recorded as waste and lost. So do those on each line of a statement and in its total, counting what was held when the month began.
-- A job's charge is its loss beyond the allowance, at its price. It never covers more fiber than is missing by the readings, with nothing rounded. So if only the moisture changed, it's zero.
-- An open job has no loss, and a job that didn't close in a month has no charge in it.
-- Given a job's dispatches in order, a return never touches one while an earlier one is still open. Putting them in order of age is only tested.
+### Proved
+The proofs start from the rows that a route has loaded, and end at the figures that it sends. They hold for any rows, unless a sum overflows, which fails the request.
 
-Checked by the database on every write: a job never changes its workshop or its terms, it has one closing in force at most, a report counts once, a closed job's weighings can't be added to or voided, and no weighing or closing is rewritten or deleted.
+- **A job's grams.** Each weighing that isn't voided counts once, and no other does. The dry grams sent equal those returned, held, recorded as waste and lost. What hasn't come back is held while the job is open, and lost once it's closed.
+- **Its charge** is its loss beyond the allowance, at its price. It never covers more fiber than is missing by the readings, with nothing rounded. So if only the moisture changed, it's zero.
+- **Oldest first.** A job lists its dispatches that aren't voided by `weighed_on`, and then by id. Nothing is set against one while any of an older one is out. Each adds up, and their `sent`, `held` and `lost` add up to the job's.
+- **A statement's grams.** A line's are those of the job's weighings that counted when the month ended, less those that counted when it began. The totals are the sums of the lines, and a job is only left off if all its figures are zero.
+- **Its amount due** is the charges of the closings that were booked in the month, less those of the closings that were reopened in it, each once and at its own amount. Only the workshop's own jobs count, and only their own rows.
+- **A statement depends only on its workshop's own past.** Its lines and totals are the same whatever other workshops' rows it's given, and whatever is booked, voided, closed or reopened with a later date.
+- **The date chosen for a booking** is never before the clock's, is after the last final statement, and is no later than it has to be, given the dates that it has to follow.
 
-Only tested: that the routes load and save the right rows, so that a charge is on the statement of the workshop that held the yarn; who may see and do what; that a finished month's statement doesn't change; and clerks working at the same time.
+When a job has a surplus, what's proved is the sum of `returned` and `waste`, and that neither is more than was weighed. How the surplus is split between them is only tested.
+
+### Checked by the database, on every write
+- Nothing is booked, voided, closed or reopened with a date on or before a statement that was given out as final. That statement can't be made open again, and its workshop can't be renamed.
+- A job's closings and reopenings are dated in order with its weighings and voids, and no void is dated before its weighing.
+- A closing's loss, allowance and charge are worked out again, from its own job's weighings and terms. A job never changes its workshop or its terms.
+- A job has one closing in force at most, and can't close while a report is pending. A report counts once.
+- A closed job's weighings can't be added to or voided, and no weighing or closing is rewritten or deleted.
+- No weighing, void, closing or reopening is in the name of a workshop's account.
+
+### Only tested
+- **That the routes load and save the right rows,** turn a month into its days, and send what was worked out. src/paper.tests compares them with paper totals, for three jobs at two workshops, with any terms, crashes and a clock that goes back.
+- **That a final statement doesn't change, from end to end.** Its figures are proved and its dates are checked, as above, but saving it as final before it's sent is only tested.
+- **Who may see and do what.** src/main.tests tries each route as each role. It also compares all that a workshop is sent with and without another's weighings, closings and reports. The one leak that it found is in the ids (NOTES.md).
+- **Which return** is set against which dispatch, and which weighings and closings a statement's line lists.
+- **Requests at the same time.** src/races.tests runs a closing against each other write on its job, at 65 head starts each, and holds a booking up while its month becomes final.

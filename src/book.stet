@@ -11,7 +11,7 @@ import ./settlement { Settlement, Terms }
 import ./weighing { Weighing }
 
 // `weighed_on` is the clerk's date, which says which dispatch is oldest. `booked_on` is the day
-// that the entry was made.
+// that the entry was made, by `jobs.booking_day`.
 pub data Entry {
   id: Int,
   job_id: Int,

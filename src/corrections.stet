@@ -1,5 +1,5 @@
-// A mistake is undone by marking it with today's date, so the record of earlier days stays as it
-// was.
+// A mistake is undone by marking it with the day when that's done, so the record of earlier days
+// stays as it was.
 import error
 import server/db { Tx }
 import server/http

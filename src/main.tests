@@ -10,8 +10,6 @@ import ./mill { admin, reading, with_server }
 with scenarios
 with Keys, keys.KeyChecks = mill.fake_keys()
 
-// ## Access
-
 fn set_up_workshop(name: Str) -> Customer {
   job = mill.knitting_job(name)
   _ = job.dispatch(reading(5000, "15"))
