@@ -16,8 +16,9 @@ const round_trip = 10ms
 // More round trips than a request makes.
 const max_head_start = 16
 
-// Runs `first` and `second` together on a new job for each head start, in half round trips. Returns
-// the different things that `outcome` says of them.
+// Runs `first` and `second` together on a new job for each head start, in half round trips.
+// `second` is given what `prepare` returned. Returns each different outcome: the two statuses, and
+// how the job was left.
 fn race(
   prepare: fn(OpenJob) -> Int,
   first: concurrent fn(OpenJob) -> Int,
@@ -80,6 +81,16 @@ test "a closing and the weighing of the last report" {
       close,
       (job, id) => job.clerk.post("/reports/{id}/weigh", reading(900)).status(),
     ) == ["(200, 201) closed lost 100 charged [12.00]", "(409, 201) open lost 0 charged []"]
+  })
+}
+
+test "a closing and the rejection of the last report" {
+  with_server(() => {
+    expect race(
+      job => job.report("panels").int_at("id"),
+      close,
+      (job, id) => job.clerk.post("/reports/{id}/reject", `{"reason":"never came"}`).status(),
+    ) == ["(200, 200) closed lost 1000 charged [147.00]", "(409, 200) open lost 0 charged []"]
   })
 }
 
