@@ -1,5 +1,6 @@
 import keys
-import server/scenarios
+import tasks
+import server/scenarios { wait }
 import ./mill { admin, with_server }
 
 with scenarios
@@ -25,6 +26,21 @@ test "a token stops working once it's replaced or revoked" {
     expect admin().delete("/accounts/3/token").status() == 204
     expect clerk.get("/workshops").status() == 401 and dyer.get("/workshops").status() == 401
     expect admin().delete("/accounts/1/token").text_at("code") == "admin_token"
+  })
+}
+
+test "a dismissed manager can't get a new token by a request that was already under way" {
+  with_server(() => {
+    dismissed = mill.manager().with_slow_body(500ms)
+    (renewed, revoked) = tasks.all(
+      () => dismissed.post("/accounts/2/token", `{}`).status(),
+      () => {
+        wait(100ms)
+        admin().delete("/accounts/2/token").status()
+      },
+    )
+
+    expect (renewed, revoked) == (401, 204)
   })
 }
 

@@ -31,6 +31,7 @@ fn sign_up(name: Str, role: Str, workshop_id: Int?) -> TestClient {
 }
 
 pub fn clerk() -> TestClient { sign_up("clerk", "clerk", none) }
+pub fn manager() -> TestClient { sign_up("manager", "manager", none) }
 
 pub data Subcontractor { id: Int, client: TestClient }
 
