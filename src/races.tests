@@ -175,3 +175,74 @@ test "a booking that had only chosen its date goes into the next month" {
     expect job.statement("2027-03").body == march.body
   })
 }
+
+// ## A write and the end of its token
+
+// Returns each kind of write as its method, path and body, with new rows for it to act on.
+fn every_write(model: OpenJob, account_id: Int) -> List<(Text, Text, Text)> {
+  (open, empty, closed) = (model.another(), model.another(), model.another())
+  (weighing, report) =
+    (open.dispatch(reading(1000)).int_at("id"), open.report("waste").int_at("id"))
+  _ = closed.close()
+  [
+    ("POST", "/accounts", `{"name":"Eve","role":"manager"}`),
+    ("POST", "/accounts/{account_id}/token", ""),
+    ("POST", "/workshops", "\{\"name\":\"No. {account_id}\"\}"),
+    ("PUT", "/processes/dyeing", "\{\"allowance_percent\":{account_id % 100}\}"),
+    ("POST", "/jobs", `{"workshop_id":1,"process":"knitting","yarn":"grey","price_per_dry_kg":1}`),
+    ("POST", "/jobs/{open.id}/dispatches", reading(10)),
+    ("POST", "/jobs/{open.id}/reports", `{"kind":"waste"}`),
+    ("POST", "/reports/{report}/weigh", reading(10)),
+    ("POST", "/reports/{report}/reject", `{"reason":"never came"}`),
+    ("POST", "/weighings/{weighing}/void", ""),
+    ("POST", "/jobs/{empty.id}/close", ""),
+    ("POST", "/jobs/{closed.id}/reopen", ""),
+  ]
+}
+
+fn saved_rows() -> List<List<Text?>> {
+  test_db.rows("""
+    select md5(string_agg(line, ' ' order by line)) from (
+      select account::text as line from account
+      union all select workshop::text from workshop
+      union all select allowance::text from allowance
+      union all select job::text from job
+      union all select report::text from report
+      union all select weighing::text from weighing
+      union all select closing::text from closing) lines
+    """)
+}
+
+test "once a token has been revoked or replaced, nothing more is saved in its name" {
+  set_time_limit(5m)
+  with_server(() => {
+    (model, which) = (mill.knitting_job(), each(0..12))
+    var outcomes = List<Text>()
+    for head_start in -4..=max_head_start {
+      dismissed = mill.manager()
+      accounts = admin().get("/accounts?limit=100")
+      id = accounts.int_at("items.{accounts.int_at("items.size") - 1}.id")
+      (method, path, body) = every_write(model, id)[which]
+
+      set_peer("sql", :slow(round_trip))
+      (status, rows_then) = tasks.all(
+        () => {
+          wait(round_trip * max(-head_start, 0))
+          dismissed.call(method, path, body).status()
+        },
+        () => {
+          wait(round_trip * max(head_start, 0))
+          ending = if head_start % 2 == 0 { "DELETE" } else { "POST" }
+          expect admin().call(ending, "/accounts/{id}/token", "").status() is 201 | 204
+          saved_rows()
+        },
+      )
+      set_peer("sql", :ok)
+
+      expect saved_rows() == rows_then
+      outcomes.push_unique(if status is 200 | 201 { "saved" } else { "{status}" })
+    }
+
+    expect outcomes == ["401", "saved"]
+  })
+}
