@@ -16,6 +16,7 @@ SPEC.md is silent on these. Each says what the service does until the owner deci
 4. What comes back is set against the job's oldest dispatch first.
 5. A workshop sees nothing of another's, and can't clear yarn from its account on its own word.
 6. Once a month is over, its statement doesn't change, even if the clock or the time zone is set back after it was given out.
+7. Once a manager is told that a token is revoked or replaced, nothing more is entered with it.
 
 ## Other rules
 - A job is one process, on one yarn, at one workshop. Its price, and its process's allowance, are fixed when it opens. No allowance is built in, so a manager sets one before a process's first job.
@@ -31,3 +32,4 @@ SPEC.md is silent on these. Each says what the service does until the owner deci
 - If the clock goes back, a closing still isn't dated before its job's last weighing or void, a void before its weighing, or anything before its job's last closing or reopening. It takes that later date.
 - A weighing can be voided while its job is open. Voiding a return makes its report pending again.
 - Reopening a job turns its loss back into yarn held, and credits its charge. A correction is on the statement of the month when it's made, so a figure there may be negative.
+- One account's writes take turns, apart from the admin's, and revoking its token waits for the one that's under way.

@@ -1,13 +1,13 @@
 // Who is calling, and which rows they may reach. A statement can only take a table from one of
 // these functions, so a handler can't forget to keep workshops apart.
 
+import error
 import json { Json }
 import keys
 import sql { Row }
 import server/auth
 import server/db { Tx }
 import server/http { SignedIn }
-import server/row
 import server/row_ids
 import server/tables
 import server/verbs
@@ -24,30 +24,43 @@ pub const admin_id = 1
 
 data Identity is Row { id: Int, role: Role, workshop_id: Int? }
 
+// Whose token a request came with.
+pub type Bearer = admin | account(id: Int, token_hash: [u8; 32])
+
+fn Bearer.account_id(self) -> Text {
+  if self is :account(id, _) { "{id}" } else { "{admin_id}" }
+}
+
 // The admin's token is a setting. Every other is stored, as its hash.
-pub fn sign_in(request: http.SignInRequest, admin_token: keys.Key) -> auth.SignIn<Text> {
+pub fn sign_in(request: http.SignInRequest, admin_token: keys.Key) -> auth.SignIn<Bearer> {
   proof = auth.verify_key("ADMIN_TOKEN", request.bearer(), admin_token) catch e {
     return auth.key_unavailable(e)
   }
 
   if proof is not none {
-    return auth.by_proof_lookup(proof, _ => :found("{admin_id}", Int(Role.manager)))
+    return auth.by_proof_lookup_with_id(
+      proof,
+      _ => :found(Bearer.admin, Int(Role.manager)),
+      Bearer.account_id,
+    )
   }
 
-  auth.by_hash(request.bearer(), hash => {
-    owner = Accounts.whole().find_by_token<Identity>("token_hash", hash) else return :unknown
-    :found("{owner.id}", Int(owner.role))
-  })
+  auth.by_hash_with_id(request.bearer(), find_bearer, Bearer.account_id)
+}
+
+fn find_bearer(take token_hash: [u8; 32]) -> auth.LookupResult<Bearer> {
+  owner = Accounts.whole().find_by_token<Identity>("token_hash", token_hash) else return :unknown
+  :found(:account(owner.id, token_hash), Int(owner.role))
 }
 
 // Anyone who has signed in. `workshop_id` is none for the mill's own people, who see every
 // workshop.
 pub check User { pub readonly account_id: Int, workshop_id: Int? }
 
-pub User is verbs.Caller<Text> {
+pub User is verbs.Caller<Bearer> {
   checks = ["workshop"]
 
-  fn admit(take by: SignedIn<Text>, _given: (), edit tx: Tx) -> User {
+  fn admit(take by: SignedIn<Bearer>, _given: (), edit tx: Tx) -> User {
     look_up_user(edit tx, by.id)
   }
 }
@@ -55,29 +68,39 @@ pub User is verbs.Caller<Text> {
 // A clerk or a manager.
 pub check Clerk { pub readonly user: User }
 
-pub Clerk is verbs.Caller<Text> {
+pub Clerk is verbs.Caller<Bearer> {
   checks = ["clerk"]
   role = Int(Role.clerk)
 
-  fn admit(take by: SignedIn<Text>, _given: (), edit tx: Tx) -> Clerk {
+  fn admit(take by: SignedIn<Bearer>, _given: (), edit tx: Tx) -> Clerk {
     Clerk { user: look_up_user(edit tx, by.id) }
   }
 }
 
 pub check Manager { pub readonly clerk: Clerk }
 
-pub Manager is verbs.Caller<Text> {
+pub Manager is verbs.Caller<Bearer> {
   checks = ["clerk", "manager"]
   role = Int(Role.manager)
 
-  fn admit(take by: SignedIn<Text>, _given: (), edit tx: Tx) -> Manager {
+  fn admit(take by: SignedIn<Bearer>, _given: (), edit tx: Tx) -> Manager {
     Manager { clerk: Clerk { user: look_up_user(edit tx, by.id) } }
   }
 }
 
-fn look_up_user(edit tx: Tx, caller_id: Str) -> User {
-  id = caller_id.to_int() else panic("sign_in names each caller by their account's id")
-  identity = row.required(tx.find<Identity>(Accounts.rows(), id))
+// The token may have ended since `sign_in`, so it's looked up again. A transaction that may write
+// also locks its row, so that a revocation waits for the commit. That lock isn't a shared one,
+// because a stream of those could keep the revocation waiting for good.
+fn look_up_user(edit tx: Tx, bearer: Bearer) -> User {
+  :account(_, hash) = bearer else return User { account_id: admin_id, workshop_id: none }
+  holder = Accounts.rows().where("token_hash = {hash}")
+  found = if tx.one<Bool>("select current_setting('transaction_read_only')::boolean") == true {
+    tx.one<Identity>("select * from {holder}")
+  } else {
+    tx.one<Identity>("select * from {holder} for no key update")
+  }
+
+  identity = found else fail error.new(401, code: "token_revoked")
   User { account_id: identity.id, workshop_id: identity.workshop_id }
 }
 

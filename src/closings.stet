@@ -9,7 +9,7 @@ import ./book { Closing }
 import ./jobs
 import ./reports
 
-pub fn add_routes(edit router: http.Router<Text>) {
+pub fn add_routes(edit router: http.Router<access.Bearer>) {
   router.change("POST /jobs/:id/close", close_job)
 }
 

@@ -60,7 +60,8 @@ test "when two clerks close a job at once, it's charged once" {
   with_server(() => {
     job = mill.knitting_job()
     _ = job.dispatch(reading(1000))
-    expect tasks.map_index(2, _ => job.close().status()).sorted() == [200, 409]
+    desks = [job, mill.OpenJob { ..job, clerk: mill.clerk() }]
+    expect tasks.map_index(2, i => desks[i].close().status()).sorted() == [200, 409]
     expect job.show().int_at("closings.size") == 1
   })
 }
@@ -79,8 +80,12 @@ test "a report that races a closing either stops it or is refused" {
 test "a dispatch that races a closing is either settled or refused" {
   with_server(() => {
     job = mill.knitting_job()
+    second_desk = mill.OpenJob { ..job, clerk: mill.clerk() }
     (lost, sent) = simulate(only: [], () => {
-      tasks.all(() => job.close().int_at("lost_grams"), () => job.dispatch(reading(70)).status())
+      tasks.all(
+        () => job.close().int_at("lost_grams"),
+        () => second_desk.dispatch(reading(70)).status(),
+      )
     })
 
     expect (lost, sent) == (70, 201) or (lost, sent) == (0, 409)

@@ -8,7 +8,7 @@ import ./access { Clerk, Manager }
 import ./book { Closing, Entry, EntryView }
 import ./jobs
 
-pub fn add_routes(edit router: http.Router<Text>) {
+pub fn add_routes(edit router: http.Router<access.Bearer>) {
   router.change("POST /weighings/:id/void", void_weighing)
   router.change("POST /jobs/:id/reopen", reopen_job)
 }

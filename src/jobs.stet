@@ -19,7 +19,7 @@ import ./processes { Process }
 import ./settlement { Price, Settlement, Terms }
 import ./workshops { Workshop }
 
-pub fn add_routes(edit router: http.Router<Text>) {
+pub fn add_routes(edit router: http.Router<access.Bearer>) {
   router.query("GET /jobs", list_jobs)
   router.change("POST /jobs", open_job)
   router.query("GET /jobs/:id", show_job)

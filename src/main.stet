@@ -21,7 +21,7 @@ import ./processes
 import ./accounts
 import ./workshops
 
-fn add_routes(edit router: http.Router<Text>) {
+fn add_routes(edit router: http.Router<access.Bearer>) {
   workshops.add_routes(edit router)
   accounts.add_routes(edit router)
   processes.add_routes(edit router)

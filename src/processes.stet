@@ -7,7 +7,7 @@ import server/verbs { Verbs }
 import ./access { Manager }
 import ./settlement { Allowance }
 
-pub fn add_routes(edit router: http.Router<Text>) {
+pub fn add_routes(edit router: http.Router<access.Bearer>) {
   router.read("GET /processes", list_processes)
   router.change("PUT /processes/:process", set_allowance)
 }
@@ -20,7 +20,7 @@ data ProcessAllowance is Json, Row { process: Process, allowance_percent: Allowa
 data Listed is Json { items: List<ProcessAllowance> }
 data NewAllowance is Json { allowance_percent: Allowance }
 
-fn list_processes(_: SignedIn<Text>) -> Listed {
+fn list_processes(_: SignedIn<access.Bearer>) -> Listed {
   Listed { items: db.all<ProcessAllowance>("select * from {access.allowances()} order by process") }
 }
 

@@ -24,7 +24,8 @@ fn race(
   first: concurrent fn(OpenJob) -> Int,
   second: concurrent fn(OpenJob, Int) -> Int,
 ) -> List<Text> {
-  model = mill.knitting_job()
+  // One account's writes take turns, so each request has a clerk of its own.
+  (model, second_clerk) = (mill.knitting_job(), mill.clerk())
   var outcomes = List<Text>()
   for head_start in -2 * max_head_start..=2 * max_head_start {
     job = model.another()
@@ -39,7 +40,7 @@ fn race(
       },
       () => {
         wait(round_trip / 2 * max(head_start, 0))
-        second(job, id)
+        second(OpenJob { ..job, clerk: second_clerk }, id)
       },
     )
     set_peer("sql", :ok)

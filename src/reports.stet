@@ -14,7 +14,7 @@ import ./inputs { Paging }
 import ./jobs { Job }
 import ./weighing { Grams, Kind }
 
-pub fn add_routes(edit router: http.Router<Text>) {
+pub fn add_routes(edit router: http.Router<access.Bearer>) {
   router.query("GET /reports", list_reports)
   router.change("POST /jobs/:id/reports", file_report)
   router.change("POST /reports/:id/reject", reject_report)

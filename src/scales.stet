@@ -13,7 +13,7 @@ import ./jobs { Job }
 import ./reports { Report }
 import ./weighing { Grams, Kind, Moisture }
 
-pub fn add_routes(edit router: http.Router<Text>) {
+pub fn add_routes(edit router: http.Router<access.Bearer>) {
   router.change("POST /jobs/:id/dispatches", weigh_dispatch)
   router.change("POST /reports/:id/weigh", weigh_return)
 }

@@ -13,7 +13,7 @@ import ./monthly { Figures }
 import ./period { Period }
 import ./workshops { Workshop }
 
-pub fn add_routes(edit router: http.Router<Text>) {
+pub fn add_routes(edit router: http.Router<access.Bearer>) {
   // It's safe to repeat, and only writes the first time that a finished month is asked for.
   router.write("GET /workshops/:id/statements/:month", show_statement)
 }

@@ -10,7 +10,7 @@ import server/verbs { Verbs }
 import ./access { Manager, User, Workshops }
 import ./inputs { Name, Paging }
 
-pub fn add_routes(edit router: http.Router<Text>) {
+pub fn add_routes(edit router: http.Router<access.Bearer>) {
   router.query("GET /workshops", list_workshops)
   router.change("POST /workshops", add_workshop)
 }
