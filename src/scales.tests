@@ -93,6 +93,20 @@ test "a clerk has to confirm a return of more than is held, unless rounding expl
   })
 }
 
+test "the room for rounding can't be used again by each return" {
+  with_server(() => {
+    job = mill.knitting_job()
+    for _ in 0..20 { _ = job.dispatch(reading(100)) }
+    _ = job.bring_back("panels", reading(2000))
+    expect job.bring_back("waste", reading(20)).status() == 201
+    expect job.bring_back("waste", reading(20)).status() == 409
+
+    // With this one, there are 23 weighings.
+    expect job.bring_back("waste", reading(4)).text_at("code") == "more_than_held"
+    expect job.bring_back("waste", reading(3)).status() == 201
+  })
+}
+
 test "when two clerks weigh one report at once, it counts once" {
   with_server(() => {
     job = mill.knitting_job()
