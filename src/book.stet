@@ -198,6 +198,27 @@ pub fn Book.balance(self) -> Balance {
   if @is_closed() { open.closed() } else { open }
 }
 
+// Whether `back` could be this job's own fiber. Rounding alone can add a gram for each weighing.
+pub fn Book.has_room_for(self, back: Weighing) -> Bool {
+  // The job's whole surplus stays within that, however many returns it's spread over.
+  spec weighed = @weighed(entry => entry.voided_on is none)
+  claim if result {
+    weighed.goods + weighed.waste + back.dry_grams() - weighed.sent
+      <= @entries.count(entry => entry.voided_on is none) + 1
+  }
+
+  // There's always room for fiber that really is out, by the readings with nothing rounded.
+  claim if back.exact_fiber() <= @exact_fiber_missing() { result }
+
+  open = Balance.of(@weighings())
+  rounding = @counted().size + 1
+  prove (open.surplus - open.held) * 10_000 + @exact_fiber_missing() <= (rounding - 1) * 10_000 by {
+    rounding_adds_a_gram_each(@entries)
+  }
+
+  back.dry_grams() <= open.held + rounding
+}
+
 // Returns what closing the job would charge.
 pub fn Book.settle(self, terms: Terms) -> Settlement {
   // It's the loss beyond the allowance at the job's price, by the weighings that aren't voided.

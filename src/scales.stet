@@ -37,20 +37,18 @@ fn weigh_return(clerk: Clerk, edit tx: Tx, id: Int, new: ReturnReading) -> Creat
   job = jobs.find_open(edit tx, clerk.user, report.job_id)
   earlier = jobs.load_book(edit tx, clerk.user, job)
   entry = add_entry(edit tx, clerk, job, report, new.reading.value)
-  if not new.accept_surplus { refuse_surplus(earlier, entry.dry_grams()) }
+  if not new.accept_surplus { refuse_surplus(earlier, entry) }
 
   tx.save(access.reports_to_decide(clerk), report, Report { ..report, status: :weighed })
   Created(entry.view())
 }
 
 // More than the workshop holds is usually a slip, or another job's yarn, and would hide a real
-// loss. But rounding alone can add a gram for each weighing.
-fn refuse_surplus(earlier: Book, dry_grams: Int) {
-  balance = earlier.balance()
-  rounding = earlier.counted().size + 1
-  if dry_grams > balance.held + rounding {
+// loss.
+fn refuse_surplus(earlier: Book, entry: Entry) {
+  if not earlier.has_room_for(entry.weighing.value) {
     fail error.conflict(
-      "that's {dry_grams} dry grams, and only {balance.held} are held",
+      "that's {entry.dry_grams()} dry grams, and only {earlier.balance().held} are held",
       code: "more_than_held",
     )
   }

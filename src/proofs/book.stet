@@ -1,5 +1,14 @@
-// Lemmas about cutting a book off at a day.
+// Lemmas about a book's rounding, and about cutting it off at a day.
 part of book
+
+proof fn rounding_adds_a_gram_each(entries: [Entry]) {
+  spec whole = Book { entries }
+  spec weighed = whole.weighed(entry => entry.voided_on is none)
+  claim (weighed.goods + weighed.waste - weighed.sent) * 10_000 + whole.exact_fiber_missing()
+    <= entries.count(entry => entry.voided_on is none) * 10_000
+
+  if entries.size > 0 { rounding_adds_a_gram_each(entries[..entries.size - 1]) }
+}
 
 pub proof fn cut_twice(whole: Book, start: Date, end: Date) {
   require start <= end
