@@ -24,7 +24,7 @@ SPEC.md is silent on these. Each says what the service does until the owner deci
 - Rounding favors the workshop: dispatches and charges go down, and returns, waste and allowances go up.
 - A report counts only once a clerk has weighed it, even if it's of waste. The workshop's own `reported_grams` is just for comparison.
 - A job can't close while a report is pending, and at most 500 may be pending on one job.
-- A return of more than is held needs `accept_surplus`, unless it's over by at most a gram for each of the job's weighings.
+- A return of more than is held needs `accept_surplus`, unless the job's whole surplus is then at most a gram for each of its weighings. Voiding a dispatch needs no such confirmation, even if it leaves a surplus.
 - The oldest dispatch is the one with the earliest `weighed_on`, and then the one entered first. That date is the day of the entry unless the clerk gives an earlier one.
 - A statement goes by the day when something was entered, and not by `weighed_on`. It `is_final` five minutes after its month ends, and a month that hasn't begun has none.
 - The first `GET` of a finished month's statement saves that it's final, along with that workshop's earlier months. So the route has no `HEAD`. Reading one while the clock is wrongly ahead can't be undone.

@@ -216,7 +216,7 @@ pub fn Book.has_room_for(self, back: Weighing) -> Bool {
     rounding_adds_a_gram_each(@entries)
   }
 
-  back.dry_grams() <= open.held + rounding
+  open.surplus + back.dry_grams() <= open.held + rounding
 }
 
 // Returns what closing the job would charge.
