@@ -62,6 +62,37 @@ test "nothing is dated while its job was closed, and no void before its weighing
   })
 }
 
+test "a dispatch doesn't become the oldest because the clock has gone back" {
+  with_server(() => {
+    job = mill.knitting_job()
+    with_fast_clock(() => { _ = job.dispatch(reading(1000)) })
+    _ = job.dispatch(reading(2000))
+    _ = job.bring_back("panels", reading(400))
+    expect job.show().json_at("dispatches.0")
+      == `{"weighing_id":1,"sent":1000,"held":600,"lost":0,"returns":[{"weighing_id":3,"dry_grams":400}]}`
+  })
+}
+
+test "a report that's weighed again counts once on a statement, even if the clock has gone back" {
+  with_server(() => {
+    job = mill.knitting_job()
+    _ = job.dispatch(reading(1000))
+    _ = job.bring_back("panels", reading(400))
+    with_fast_clock(() => { _ = job.clerk.post("/weighings/2/void", "") })
+    _ = job.clerk.post("/reports/1/weigh", reading(410))
+    expect job.statement("2027-03").int_at("dry_grams.returned") == 400
+  })
+}
+
+test "yarn doesn't come back in the month before it went out, even if the clock has gone back" {
+  with_server(() => {
+    job = mill.knitting_job()
+    with_fast_clock(() => { _ = job.dispatch(reading(1000)) })
+    _ = job.bring_back("panels", reading(400))
+    expect job.statement("2027-03").int_at("dry_grams.surplus") == 0
+  })
+}
+
 test "the database refuses a job's dates out of order" {
   with_server(() => {
     job = mill.knitting_job()
