@@ -1,5 +1,6 @@
 // The service against running totals, as a clerk would keep them on paper. Percentages and money
 // are in hundredths here, and nothing is worked out by the service's own code.
+import json
 import keys
 import random
 import time
@@ -38,13 +39,15 @@ type Steps = List<(Which, Action)> where it.size <= 16
 
 data Slip { id: Int, out: Int = 0, back: Int = 0, is_waste: Bool = false }
 
-// `cents` has what the job was charged in each month, less what it was credited.
+// `cents` has what the job was charged in each month, less what it was credited. `history` has the
+// ids of the slips as they were after each step.
 data Paper {
   job: OpenJob,
   terms: Terms,
   slips: List<Slip> = [],
   charged: Int? = none,
   cents: Map<Text, Int> = Map(),
+  history: List<List<Int>> = [[]],
 }
 
 fn Paper.is_open(self) -> Bool { @charged is none }
@@ -150,6 +153,16 @@ fn Paper.check_page(self) {
   if @is_open() {
     expect cents_at(page, "if_closed_now.charge") == @excess_cents()
   }
+
+  // What came back clears the dispatches in the order that they were sent.
+  var back = @back()
+  for at, slip in @slips.filter(one => one.back == 0) {
+    cleared = min(back, slip.out)
+    back -= cleared
+    expect page.int_at("dispatches.{at}.weighing_id") == slip.id
+    expect page.int_at("dispatches.{at}.held") + page.int_at("dispatches.{at}.lost")
+      == slip.out - cleared
+  }
 }
 
 // A job's lines have to follow on from one another, and add up to what's on paper.
@@ -173,9 +186,36 @@ fn Paper.check_lines(self, statements: [Reply]) {
   @check_grams(name => totals.get(name) else 0)
 }
 
+// Each month has to end with weighings that once counted together on paper, apart from any that
+// were voided too soon for a month to end with them.
+fn Paper.check_month_ends(self, statements: [Reply]) {
+  var counted = List<Int>(), month_ends = List<List<Int>>()
+  for statement in statements {
+    doc = json.parse(statement.body)
+    for line in doc.at("jobs").items() {
+      if line.at("id").int() != @job.id { continue }
+      for listed in line.at("weighings").items() {
+        id = listed.at("id").int()
+        counted.retain(other => other != id)
+        if listed.at("voided_on").opt_text() is none { counted.push(id) }
+      }
+    }
+
+    month_ends.push(counted.sorted())
+  }
+
+  expect counted.sorted() == @slips.map(slip => slip.id)
+  real = @history.map(ids => ids.filter(id => month_ends.any(end => end.has(id))))
+  for end in month_ends { expect real.has(end) }
+}
+
 fn check_workshop(papers: [Paper], months: [Text]) {
   statements = months.map(month => papers[0].job.statement(month))
-  for paper in papers { paper.check_lines(statements) }
+  for paper in papers {
+    paper.check_lines(statements)
+    paper.check_month_ends(statements)
+  }
+
   for at, month in months {
     expect cents_at(statements[at], "amount_due")
       == papers.sum(paper => paper.cents.get(month) else 0)
@@ -225,6 +265,7 @@ fn play(terms: [Terms; 3], steps: [(Which, Action)]) {
       }
 
       papers[which].check_page()
+      papers[which].history.push(papers[which].slips.map(slip => slip.id))
     }
 
     for (which, month, body) in issued { expect papers[which].job.statement(month).body == body }
