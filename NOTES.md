@@ -29,7 +29,7 @@ SPEC.md is silent on these. Each says what the service does until the owner deci
 - A statement goes by the day when something was entered, and not by `weighed_on`. It `is_final` five minutes after its month ends, and a month that hasn't begun has none.
 - The first `GET` of a finished month's statement saves that it's final, along with that workshop's earlier months. So the route has no `HEAD`. Reading one while the clock is wrongly ahead can't be undone.
 - If the server's date is on or before a final statement, that workshop's entries are dated the first day after it.
-- If the clock goes back, a closing still isn't dated before its job's last weighing or void, a void before its weighing, or anything before its job's last closing or reopening. It takes that later date.
+- If the clock goes back, nothing is dated before its job's last weighing, void, closing or reopening. It takes that later date. A weighing that was voided on its own day holds back only a closing.
 - A weighing can be voided while its job is open. Voiding a return makes its report pending again.
 - Reopening a job turns its loss back into yarn held, and credits its charge. A correction is on the statement of the month when it's made, so a figure there may be negative.
 - One account's writes take turns, apart from the admin's, and revoking its token waits for the one that's under way.

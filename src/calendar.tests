@@ -57,7 +57,7 @@ test "nothing is dated while its job was closed, and no void before its weighing
     expect job.clerk.post("/weighings/1/void", "").text_at("voided_on") == "2027-04-01"
     expect job.clerk.post("/weighings/2/void", "").text_at("voided_on") == "2027-04-01"
 
-    // A clock that was fast doesn't hold anything else back.
+    // Once it's voided, a weighing from a fast clock doesn't hold the next one back.
     expect other.dispatch(reading(10)).text_at("booked_on") == "2027-03-01"
   })
 }

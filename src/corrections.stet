@@ -20,7 +20,7 @@ fn void_weighing(clerk: Clerk, edit tx: Tx, id: Int) -> EntryView {
     fail error.conflict("that weighing has already been voided", code: "already_voided")
   }
 
-  day = jobs.booking_day(edit tx, clerk, job, follows: entry.booked_on)
+  day = jobs.booking_day(edit tx, clerk, job)
   voided = Entry { ..entry, voided_on: day, voided_by: clerk.user.account_id }
   tx.save(access.weighings_to_book(clerk), entry, voided)
 

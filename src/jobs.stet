@@ -43,22 +43,30 @@ pub fn find_open(edit tx: Tx, user: User, id: Int) -> Job {
   job
 }
 
-data DateLimits is Row { final_through: Date?, last_closed_or_reopened: Date? }
+data DateLimits is Row {
+  final_through: Date?,
+  last_closed_or_reopened: Date?,
+  last_weighed_or_voided: Date?,
+}
 
-// Returns the date for something that's booked on the job now. Statements need a job's closings and
-// reopenings in order with all else on it, so `follows` is the date of any weighing that this has
-// to come after.
+// Returns the date for something that's booked on the job now. Statements and the order of
+// dispatches need a job's dates never to go back. A weighing that was voided on its own day affects
+// neither, so it holds nothing back, unless the caller gives its date as `follows`.
 pub fn booking_day(edit tx: Tx, clerk: Clerk, job: Job, follows: Date? = none) -> Date {
   limits = row.required(tx.one<DateLimits>("""
     select final_through, (
         select max(greatest(booked_on, reopened_on)) from {access.visible_closings(clerk.user)}
         where job_id = {job.id}
-      ) as last_closed_or_reopened
+      ) as last_closed_or_reopened, (
+        select max(greatest(booked_on, voided_on)) from {access.visible_weighings(clerk.user)}
+        where job_id = {job.id} and voided_on is distinct from booked_on
+      ) as last_weighed_or_voided
     from {access.visible_workshops(clerk.user)} where id = {job.workshop_id}
     """))
 
   calendar.day_to_book(calendar.today(), limits.final_through, [
     limits.last_closed_or_reopened,
+    limits.last_weighed_or_voided,
     follows,
   ])
 }
