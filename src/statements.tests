@@ -89,3 +89,41 @@ test "a statement is final five minutes after the mill's own midnight" {
     expect job.statement("2027-03").json_at("is_final") == "true"
   })
 }
+
+// The claims leave this open, and so does the spec (NOTES.md).
+test "a surplus comes out of whatever was weighed last" {
+  with_server(() => {
+    job = mill.knitting_job()
+    _ = job.dispatch(reading(1000, on: "2027-02-01"))
+    _ = job.bring_back("waste", reading(50))
+    move_clock(day * 31)
+    (weighed_on, returned, waste) = each(("2027-04-01", 950, 0), ("2027-02-28", 1000, -50))
+    _ = job.bring_back("panels", mill.accepting_surplus(reading(1000, on: weighed_on)))
+
+    april = job.statement("2027-04")
+    expect april.int_at("dry_grams.returned") == returned
+    expect april.int_at("dry_grams.waste") == waste and april.int_at("dry_grams.surplus") == 50
+  })
+}
+
+test "a line lists just the closings that were booked or reopened in its month" {
+  with_server(() => {
+    job = mill.knitting_job()
+    _ = job.dispatch(reading(1000))
+    for _ in 0..2 {
+      _ = job.close()
+      move_clock(day * 31)
+      _ = admin().post("/jobs/1/reopen", "")
+    }
+
+    listed = ["2027-03", "2027-04", "2027-05"].map(month => {
+      shown = job.statement(month)
+      List.filled_by(
+        shown.int_at("jobs.0.closings.size"),
+        at => shown.int_at("jobs.0.closings.{at}.id"),
+      )
+    })
+
+    expect listed == [[1], [1, 2], [2]]
+  })
+}
