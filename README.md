@@ -54,7 +54,7 @@ Each takes a bearer token, apart from `GET /healthz`. A workshop sees only its o
 | `GET /reports` | workshop | `job_id?`, `status?` (`pending`, `weighed` or `rejected`) |
 | `GET /workshops/:id/statements/:month`, such as `2027-03` | workshop | |
 
-A long list has a `next`, to pass as `?after=`. A write that's repeated with the same `Idempotency-Key` header is done once. An error is `{"error": "…"}`, and a conflict also has a `code`. NOTES.md has the smaller rules, and the open questions.
+A long list has a `next`, to pass as `?after=`. A write that's repeated within a day with the same `Idempotency-Key` header is done once, apart from making a token. An error is `{"error": "…"}`, and a conflict also has a `code`. NOTES.md has the smaller rules, and the open questions.
 
 ## What's proved, and what's tested
 
@@ -67,7 +67,10 @@ The proofs start from the rows that a route has loaded, and end at the figures t
 - **A statement's grams.** A line's are those of the job's weighings that counted when the month ended, less those that counted when it began. The totals are the sums of the lines, and a job is only left off if all its figures are zero.
 - **Its amount due** is the charges of the closings that were booked in the month, less those of the closings that were reopened in it, each once and at its own amount. Only the workshop's own jobs count, and only their own rows.
 - **A statement depends only on its workshop's own past.** Its lines and totals are the same whatever other workshops' rows it's given, and whatever is booked, voided, closed or reopened with a later date.
+- **A return that the clerk hasn't confirmed** leaves its job with a surplus of at most a gram for each weighing. Fiber that really is out, by the readings with nothing rounded, never needs confirming. That the route asks is only tested.
 - **The date chosen for a booking** is never before the clock's, is after the last final statement, and is no later than it has to be, given the dates that it has to follow.
+
+The proofs take each row's dates as given. That a job's weighings are dated in the order they were entered is only tested.
 
 When a job has a surplus, what's proved is the sum of `returned` and `waste`, and that neither is more than was weighed. How the surplus is split between them is only tested.
 
@@ -76,12 +79,12 @@ When a job has a surplus, what's proved is the sum of `returned` and `waste`, an
 - A job's closings and reopenings are dated in order with its weighings and voids, and no void is dated before its weighing.
 - A closing's loss, allowance and charge are worked out again, from its own job's weighings and terms. A job never changes its workshop or its terms.
 - A job has one closing in force at most, and can't close while a report is pending. A report counts once.
-- A closed job's weighings can't be added to or voided, and no weighing or closing is rewritten or deleted.
+- A closed job's weighings can't be added to or voided, and no weighing or closing is deleted, or has its job, figures or dates rewritten.
 - No weighing, void, closing or reopening is in the name of a workshop's account.
 
 ### Only tested
-- **That the routes load and save the right rows,** turn a month into its days, and send what was worked out. src/paper.tests compares them with paper totals, for three jobs at two workshops, with any terms, crashes and a clock that goes back.
+- **That the routes load and save the right rows,** turn a month into its days, and send what was worked out. src/paper.tests compares them with paper totals, for three jobs at two workshops, with any terms, crashes and a clock that goes back. It also checks the order of dispatches, and that each month ends with weighings that really counted together.
 - **That a final statement doesn't change, from end to end.** Its figures are proved and its dates are checked, as above, but saving it as final before it's sent is only tested.
 - **Who may see and do what.** src/main.tests tries each route as each role. It also compares all that a workshop is sent with and without another's weighings, closings and reports. The one leak that it found is in the ids (NOTES.md).
 - **Which return** is set against which dispatch, and which weighings and closings a statement's line lists.
-- **Requests at the same time.** src/races.tests runs a closing against each other write on its job, at 65 head starts each, and holds a booking up while its month becomes final.
+- **Requests at the same time.** src/races.tests runs a closing against each other write on its job, at 65 head starts each, and holds a booking up while its month becomes final. It also runs twelve kinds of write against the end of their token.
