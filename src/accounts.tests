@@ -1,7 +1,7 @@
 import keys
 import tasks
 import server/scenarios { wait }
-import ./mill { admin, with_server }
+import ./mill { Person, admin, hire, make_token, new_account, with_server }
 
 with scenarios
 with Keys, keys.KeyChecks = mill.fake_keys()
@@ -53,5 +53,50 @@ test "an account names a workshop just when that's its role" {
     ] {
       expect admin().post("/accounts", body).status() == status
     }
+  })
+}
+
+// ## Managers
+
+fn status_of(person: Person) -> Int { person.client.get("/workshops").status() }
+
+fn revoke(person: Person) {
+  expect admin().delete("/accounts/{person.id}/token").status() == 204
+}
+
+test "only the admin adds a manager, or makes another manager's token" {
+  with_server(() => {
+    (manager, other) = (hire(admin(), "manager"), hire(admin(), "manager"))
+    expect manager.client.post("/accounts", new_account("Eve", "manager")).status() == 403
+    for id in [other.id, 1] {
+      expect manager.client.post("/accounts/{id}/token", "").status() == 403
+    }
+
+    expect status_of(other) == 200
+    expect admin().post("/accounts/1/token", "").text_at("code") == "admin_token"
+
+    added = manager.client.post("/accounts", new_account("Bo", "clerk"))
+    expect added.status() == 201 and added.body == `{"id":4,"name":"Bo","role":"clerk"}`
+    for (id, status) in [(4, 201), (5, 404), (manager.id, 201)] {
+      expect manager.client.post("/accounts/{id}/token", "").status() == status
+    }
+  })
+}
+
+test "revoking a manager's token ends the current tokens that he made, and replacing it doesn't" {
+  with_server(() => {
+    _ = admin().post("/workshops", `{"name":"Dyers"}`)
+    first = hire(admin(), "manager")
+    (clerk, moved) = (hire(first.client, "clerk"), hire(first.client, "clerk"))
+    dyer = hire(first.client, "workshop", 1)
+    kept = make_token(admin(), moved.id)
+    manager = make_token(first.client, first.id)
+    expect [first, manager, clerk, dyer].map(status_of) == [401, 200, 200, 200]
+
+    revoke(manager)
+    expect [manager, clerk, dyer, kept].map(status_of) == [401, 401, 401, 200]
+
+    rehired = make_token(admin(), manager.id)
+    expect [rehired, clerk].map(status_of) == [200, 401]
   })
 }

@@ -24,9 +24,29 @@ fn with_token(name: Str, token: Str) -> TestClient {
 
 pub fn admin() -> TestClient { with_token("admin", admin_token) }
 
+// `client` has one of the account's tokens.
+pub data Person { id: Int, client: TestClient }
+
+pub fn new_account(name: Str, role: Str, workshop_id: Int? = none) -> Text {
+  json.object().put("name", name).put("role", role).put("workshop_id", workshop_id).finish()
+}
+
+// The holder of the token that's in a reply.
+pub fn holder(id: Int, made: Reply) -> Person {
+  Person { id, client: with_token("account {id}", made.text_at("token")) }
+}
+
+pub fn make_token(maker: TestClient, id: Int) -> Person {
+  holder(id, maker.post("/accounts/{id}/token", ""))
+}
+
+// `maker` adds an account, and makes its token.
+pub fn hire(maker: TestClient, role: Str, workshop_id: Int? = none) -> Person {
+  make_token(maker, maker.post("/accounts", new_account(role, role, workshop_id)).int_at("id"))
+}
+
 fn sign_up(name: Str, role: Str, workshop_id: Int?) -> TestClient {
-  body = json.object().put("name", name).put("role", role).put("workshop_id", workshop_id).finish()
-  id = admin().post("/accounts", body).int_at("id")
+  id = admin().post("/accounts", new_account(name, role, workshop_id)).int_at("id")
   with_token(name, admin().post("/accounts/{id}/token", "").text_at("token"))
 }
 
