@@ -6,7 +6,7 @@ import tasks
 import server/db
 import server/scenarios { Reply, day, move_clock, set_peer, wait }
 import server/test_db
-import ./mill { OpenJob, admin, reading, with_server }
+import ./mill { OpenJob, Person, admin, reading, with_server }
 
 with scenarios
 with Keys, keys.KeyChecks = mill.fake_keys()
@@ -245,5 +245,58 @@ test "once a token has been revoked or replaced, nothing more is saved in its na
     }
 
     expect outcomes == ["401", "saved"]
+  })
+}
+
+// Sends `request` at each head start against the revocation of a new manager's token. It's given
+// him, and a clerk whose token he made. Returns each different status.
+fn race_dismissal(request: concurrent fn(Person, Person) -> Reply) -> List<Int> {
+  var statuses = List<Int>()
+  for head_start in -max_head_start..=2 * max_head_start {
+    manager = mill.hire(admin(), "manager")
+    clerk = mill.hire(manager.client, "clerk")
+
+    set_peer("sql", :slow(round_trip))
+    (reply, rows_then) = tasks.all(
+      () => {
+        wait(round_trip / 2 * max(-head_start, 0))
+        request(manager, clerk)
+      },
+      () => {
+        wait(round_trip / 2 * max(head_start, 0))
+        expect admin().delete("/accounts/{manager.id}/token").status() == 204
+        saved_rows()
+      },
+    )
+    set_peer("sql", :ok)
+
+    expect saved_rows() == rows_then
+    if reply.contains("\"token\":") {
+      expect mill.holder(0, reply).client.get("/workshops").status() == 401
+    }
+
+    statuses.push_unique(reply.status())
+  }
+
+  statuses.sorted()
+}
+
+test "once a manager's token has been revoked, nothing more is saved with one that he made" {
+  set_time_limit(5m)
+  with_server(() => {
+    job = mill.knitting_job()
+    expect race_dismissal(
+      (_, clerk) => OpenJob { ..job, clerk: clerk.client }.dispatch(reading(10))
+    ) == [201, 401]
+  })
+}
+
+test "a token that a manager makes as he's dismissed is either refused or ended too" {
+  set_time_limit(5m)
+  with_server(() => {
+    (other, whose) = (mill.hire(admin(), "clerk"), each(0..3))
+    expect race_dismissal((manager, clerk) => {
+      manager.client.post("/accounts/{[other.id, clerk.id, manager.id][whose]}/token", "")
+    }) == [201, 401]
   })
 }
