@@ -9,7 +9,6 @@ SPEC.md is silent on these. Each says what the service does until the owner deci
 - **Which returns does a surplus come out of?** The last, by `weighed_on`. If 1,000 g go out, and 1,000 g of panels come back before 50 g of waste, `waste` is 0. Backdating panels can make a month's `waste` negative. No charge depends on it. The alternative is to count waste in full, and take the surplus out of the goods.
 - **May a workshop keep its job from closing?** It can put off its charge by filing a new report whenever one is rejected, until a manager revokes its token. The alternative is a closing that rejects what's pending.
 - **Should a manager be the one who makes a month final?** Now it's the first person to read its statement, by the server's clock, and it can't be undone. If the clock is ten years fast just then, that workshop's later entries and charges are all dated ten years on.
-- **Should revoking a manager end the tokens that they handed out?** It doesn't, and a manager sees each token that they make, for any account. So replace those too when one leaves.
 - **Should a credit that the first release missed be made up?** If its clock went back, it could date a reopening in the month before the closing, and no statement credits that. Mending the row would change a final statement. `select * from closing where reopened_on < date_trunc('month', booked_on)` finds any.
 - **Can yarn go straight from one workshop to the next?** Only if a clerk weighs it: as a return on one job, and a dispatch on the other.
 - **May a workshop tell how busy the others are?** Jobs, reports and weighings are numbered across the whole mill, so the gaps in its own ids tell how many the others have, though not whose or what. Hiding that would change the ids in the API.
@@ -22,6 +21,7 @@ SPEC.md is silent on these. Each says what the service does until the owner deci
 5. A workshop sees nothing of another's, and can't clear yarn from its account on its own word.
 6. Once a month is over, its statement doesn't change, even if the clock or the time zone is set back after it was given out.
 7. Once a manager is told that a token is revoked or replaced, nothing more is entered with it.
+8. Once a manager's token is known to be revoked, nothing more is entered with any token recorded as made by that manager either.
 
 ## Other rules
 - A job is one process, on one yarn, at one workshop. Its price, and its process's allowance, are fixed when it opens. No allowance is built in, so a manager sets one before a process's first job.

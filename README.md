@@ -56,6 +56,10 @@ Each takes a bearer token, apart from `GET /healthz`. A workshop sees only its o
 
 A long list has a `next`, to pass as `?after=`. A write that's repeated within a day with the same `Idempotency-Key` header is done once, apart from making a token. An error is `{"error": "…"}`, and a conflict also has a `code`. NOTES.md has the smaller rules, and the open questions.
 
+## Tokens
+
+Only the admin adds a manager's account or makes a manager's token. Other managers get 403, except that each may replace their own token. Revoking a manager's token also revokes every current token that this manager made. Replacing a token ends only that one.
+
 ## What's proved, and what's tested
 
 ### Proved
@@ -81,6 +85,7 @@ When a job has a surplus, what's proved is the sum of `returned` and `waste`, an
 - A job has one closing in force at most, and can't close while a report is pending. A report counts once.
 - A closed job's weighings can't be added to or voided, and no weighing or closing is deleted, or has its job, figures or dates rewritten.
 - No weighing, void, closing or reopening is in the name of a workshop's account.
+- No token outlasts the revocation of the manager who's recorded as its maker, and no manager's token is recorded as made by anyone but the admin or that manager.
 
 ### Only tested
 - **That the routes load and save the right rows,** turn a month into its days, and send what was worked out. src/paper.tests compares them with paper totals, for three jobs at two workshops, with any terms, crashes and a clock that goes back. It also checks the order of dispatches, and that each month ends with weighings that really counted together.

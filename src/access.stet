@@ -88,6 +88,8 @@ pub Manager is verbs.Caller<Bearer> {
   }
 }
 
+pub fn Manager.account_id(self) -> Int { @clerk.user.account_id }
+
 // The token may have ended since `sign_in`, so it's looked up again. A transaction that may write
 // also locks its row, so that a revocation waits for the commit. That lock isn't a shared one,
 // because a stream of those could keep the revocation waiting for good.

@@ -29,6 +29,7 @@ fn list_accounts(manager: Manager, edit tx: Tx, paging: Paging) -> Page<Account>
 }
 
 fn add_account(manager: Manager, edit tx: Tx, new: NewAccount) -> Created<Account> {
+  if new.role is :manager { require_admin(manager) }
   error.check(
     (new.role is :workshop) == (new.workshop_id is not none),
     "a workshop's account needs a workshop_id, and no other may have one",
@@ -43,21 +44,36 @@ fn add_account(manager: Manager, edit tx: Tx, new: NewAccount) -> Created<Accoun
     """)))
 }
 
-// The account's last token stops working.
+// The account's last token stops working, and no other does.
 fn replace_token(manager: Manager, edit tx: Tx, id: Int) -> http.Response {
+  account = error.found(tx.find<Account>(access.accounts_to_manage(manager), id))
+  if account.role is :manager and id != manager.account_id() { require_admin(manager) }
   refuse_admin(id)
+
   token = auth.new_token()
-  tx.must_change(
-    "update {access.accounts_to_manage(manager)} set token_hash = {token.hash} where id = {id}"
-  )
+  tx.must_change("""
+    update {access.accounts_to_manage(manager)}
+    set token_hash = {token.hash}, token_made_by = {manager.account_id()} where id = {id}
+    """)
   http.json_with_token(201, "token", token)
 }
 
+// The tokens that the account made end too, since it was shown them. Its own row is locked first,
+// as it is when it makes one, so the two can't deadlock.
 fn revoke_token(manager: Manager, edit tx: Tx, id: Int) {
   refuse_admin(id)
-  tx.must_change(
-    "update {access.accounts_to_manage(manager)} set token_hash = null where id = {id}"
+  accounts = access.accounts_to_manage(manager)
+  tx.must_change("update {accounts} set token_hash = null, token_made_by = null where id = {id}")
+  tx.execute(
+    "update {accounts} set token_hash = null, token_made_by = null where token_made_by = {id}"
   )
+}
+
+// A manager who saw another manager's token could use it to get back in after his dismissal.
+fn require_admin(manager: Manager) {
+  if manager.account_id() != access.admin_id {
+    fail error.forbidden("only the admin adds a manager, or makes another manager's token")
+  }
 }
 
 // No route can end the admin's token, so none may seem to.

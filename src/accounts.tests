@@ -100,3 +100,19 @@ test "revoking a manager's token ends the current tokens that he made, and repla
     expect [rehired, clerk].map(status_of) == [200, 401]
   })
 }
+
+test "the database refuses a token that would outlast its maker's, or let him in as another manager" {
+  with_server(() => {
+    manager = hire(admin(), "manager")
+    _ = (hire(admin(), "manager"), hire(manager.client, "clerk"))
+    wrong: List<(Sql, Str)> = [
+      ("token_hash = null, token_made_by = null where id = 2", "token_ends_with_its_makers"),
+      ("token_made_by = 2 where id = 3", "no_manager_makes_anothers_token"),
+      ("token_hash = null where id = 4", "only_a_token_has_a_maker"),
+    ]
+
+    for (change, rule) in wrong {
+      expect mill.database_refuses("update account set {change}", rule)
+    }
+  })
+}

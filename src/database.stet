@@ -301,5 +301,29 @@ pub Migrations is db.Schema {
       "closing",
       "not exists (select 1 from account where account.id = new.reopened_by and role = 'workshop')",
     ),
+
+    // Account 1 is the admin, whose token isn't stored. Tokens from before this step have no maker.
+    // An older build would let a dismissed manager back in, so it must not start.
+    db.step(
+      "record_token_makers",
+      """
+        alter table account
+          add column token_made_by bigint references account,
+          add constraint only_a_token_has_a_maker
+            check (token_made_by is null or token_hash is not null),
+          add constraint no_manager_makes_anothers_token
+            check (role <> 'manager' or token_made_by in (1, id));
+        create index account_by_token_maker on account (token_made_by)
+        """,
+    ).block_rollback(),
+    db_rules.always(
+      "token_ends_with_its_makers",
+      "account",
+      """
+        token_made_by is null or token_made_by = 1 or exists (
+          select 1 from account maker
+          where maker.id = account.token_made_by and maker.token_hash is not null)
+        """,
+    ),
   ]
 }

@@ -186,7 +186,7 @@ fn every_write(model: OpenJob, account_id: Int) -> List<(Text, Text, Text)> {
     (open.dispatch(reading(1000)).int_at("id"), open.report("waste").int_at("id"))
   _ = closed.close()
   [
-    ("POST", "/accounts", `{"name":"Eve","role":"manager"}`),
+    ("POST", "/accounts", `{"name":"Eve","role":"clerk"}`),
     ("POST", "/accounts/{account_id}/token", ""),
     ("POST", "/workshops", "\{\"name\":\"No. {account_id}\"\}"),
     ("PUT", "/processes/dyeing", "\{\"allowance_percent\":{account_id % 100}\}"),
