@@ -15,6 +15,8 @@ Build it with `stet build`, and give it an empty database on Postgres 14 or late
 
 It listens on `HOST` and `PORT`, by default 127.0.0.1:8080. Set `HOSTS` to the names that it's called by, and `MILL_TIME_ZONE`, such as `Asia/Ulaanbaatar`, if the mill's days aren't UTC's.
 
+When you upgrade from a build that didn't record who made each token, stop all of its copies first. It won't start again on that database.
+
 ## A first job
 
     api() { curl -sS -w '\n' -X "$1" "127.0.0.1:8080$2" -H "Authorization: Bearer $ADMIN_TOKEN" ${3:+--json} ${3:+"$3"}; }
@@ -59,6 +61,10 @@ A long list has a `next`, to pass as `?after=`. A write that's repeated within a
 ## Tokens
 
 Only the admin adds a manager's account or makes a manager's token. Other managers get 403, except that each may replace their own token. Revoking a manager's token also revokes every current token that this manager made. Replacing a token ends only that one.
+
+`GET /accounts` shows `has_token`, which is always true for the admin, and `token_made_by`, the id of the account that made the current token.
+
+Tokens from before makers were recorded keep working, and have no `token_made_by`. **When a manager leaves, replace those too,** since that manager may have seen them. If one is or was another manager's, revoke that account's token before you make its new one. That also ends any token that was made with the old one.
 
 ## What's proved, and what's tested
 

@@ -1,5 +1,6 @@
 // Managers add accounts, and hand out their tokens.
 import error
+import format { Flat }
 import json { Json }
 import sql { Row }
 import server/auth
@@ -24,8 +25,16 @@ pub fn add_routes(edit router: http.Router<access.Bearer>) {
 data Account is Json, Row { id: Id<Accounts>, name: Text, role: Role, workshop_id: Int? }
 data NewAccount is Json { name: Name, role: Role, workshop_id: Int? = none }
 
-fn list_accounts(manager: Manager, edit tx: Tx, paging: Paging) -> Page<Account> {
-  tx.page<Account>(access.accounts_to_manage(manager), "id", paging.page())
+// A token from before makers were recorded has none.
+data Listed is Json, Row { account: Flat<Account>, has_token: Bool, token_made_by: Int? }
+
+fn list_accounts(manager: Manager, edit tx: Tx, paging: Paging) -> Page<Listed> {
+  rows: sql.Rows<Listed> = """
+    select id, name, role, workshop_id, token_made_by,
+      (id = {access.admin_id} or token_hash is not null) as has_token
+    from {access.accounts_to_manage(manager)}
+    """
+  tx.page<Listed>(rows, "id", paging.page())
 }
 
 fn add_account(manager: Manager, edit tx: Tx, new: NewAccount) -> Created<Account> {

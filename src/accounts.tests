@@ -1,6 +1,10 @@
+import json
 import keys
 import tasks
 import server/scenarios { wait }
+import server/test_db
+import ./database
+import ./main
 import ./mill { Person, admin, hire, make_token, new_account, with_server }
 
 with scenarios
@@ -64,6 +68,13 @@ fn revoke(person: Person) {
   expect admin().delete("/accounts/{person.id}/token").status() == 204
 }
 
+// Returns what `GET /accounts` shows of the person's token.
+fn listed(person: Person) -> (Bool, Int?) {
+  accounts = json.parse(admin().get("/accounts").body)
+  account = accounts.at("items").item(person.id - 1)
+  (account.at("has_token").bool(), account.get("token_made_by").map(maker => maker.int()))
+}
+
 test "only the admin adds a manager, or makes another manager's token" {
   with_server(() => {
     (manager, other) = (hire(admin(), "manager"), hire(admin(), "manager"))
@@ -92,12 +103,46 @@ test "revoking a manager's token ends the current tokens that he made, and repla
     kept = make_token(admin(), moved.id)
     manager = make_token(first.client, first.id)
     expect [first, manager, clerk, dyer].map(status_of) == [401, 200, 200, 200]
+    expect [manager, clerk, dyer].all(person => listed(person) == (true, some(manager.id)))
+    expect listed(kept) == (true, some(1))
 
     revoke(manager)
     expect [manager, clerk, dyer, kept].map(status_of) == [401, 401, 401, 200]
+    expect [manager, clerk, dyer].all(person => listed(person) == (false, none))
 
     rehired = make_token(admin(), manager.id)
     expect [rehired, clerk].map(status_of) == [200, 401]
+  })
+}
+
+test "the list of accounts is paged, and the admin always has a token" {
+  with_server(() => {
+    _ = hire(admin(), "clerk")
+    first = admin().get("/accounts?limit=1")
+    expect first.json_at("items") == `[{"id":1,"name":"admin","role":"manager","has_token":true}]`
+    expect admin().get("/accounts?after={first.text_at("next")}").json_at("items")
+      == `[{"id":2,"name":"clerk","role":"clerk","has_token":true,"token_made_by":1}]`
+  })
+}
+
+test "a token from before makers were recorded has none, and outlasts any manager's" {
+  old_steps = database.Migrations.steps[..34]  // those before record_token_makers
+  old_accounts: Sql = """
+    insert into account (name, role, token_hash) values
+      ('Al', 'manager', sha256('the token of an old manager')),
+      ('Bo', 'clerk', sha256('the token of an old clerk'))
+    """
+
+  test_db.run(main.main, old_steps, inserts: [old_accounts], () => {
+    manager = Person { id: 2, client: mill.with_token("Al", "the token of an old manager") }
+    clerk = Person { id: 3, client: mill.with_token("Bo", "the token of an old clerk") }
+    newcomer = hire(manager.client, "clerk")
+    expect listed(manager) == (true, none) and listed(clerk) == (true, none)
+
+    revoke(manager)
+    revoke(hire(admin(), "manager"))
+    expect [manager, newcomer, clerk].map(status_of) == [401, 401, 200]
+    expect listed(clerk) == (true, none)
   })
 }
 

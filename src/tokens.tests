@@ -1,4 +1,5 @@
 // Whatever people do with the tokens that they've been shown, against a list of who has which.
+import json
 import keys
 import random
 import server/scenarios
@@ -69,6 +70,14 @@ fn Office.revoke(edit self, by: Token, id: Int) {
 
 fn Office.check(self) {
   for token in @tokens { expect works(token) == token.works }
+
+  accounts = json.parse(admin().get("/accounts?limit=100").body)
+  for id in 1..=@roles.size {
+    listed = accounts.at("items").item(id - 1)
+    current = @tokens.first_where(token => token.owner.id == id and token.works)
+    expect listed.at("has_token").bool() == (current is not none)
+    expect listed.at("token_made_by").opt_int() == current?.made_by
+  }
 }
 
 fn play(steps: [(u8, Action)]) {
