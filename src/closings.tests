@@ -1,8 +1,9 @@
+import json
 import keys
 import sql
 import tasks
 import server/scenarios
-import ./mill { reading, with_server }
+import ./mill { admin, reading, report_statuses, with_server }
 
 with scenarios
 with Keys, keys.KeyChecks = mill.fake_keys()
@@ -118,5 +119,79 @@ test "the database refuses a closing whose figures aren't its own job's" {
     )
     _ = job.clerk.post("/reports/{report}/reject", `{"reason":"never came"}`)
     expect job.close().json_at("charge") == "62.70"
+  })
+}
+
+// ## Rejecting what's pending
+
+test "a manager closes a job whose workshop keeps a report pending" {
+  with_server(() => {
+    (job, manager) = (mill.knitting_job(), mill.manager())
+    _ = job.dispatch(reading(10_000))
+    _ = job.bring_back("panels", reading(9000))
+    _ = (job.report("waste"), job.report("leftover_yarn"), job.another().report("waste"))
+
+    expect job.close().text_at("code") == "reports_pending"
+    expect job.close_rejecting(job.clerk).status() == 403
+    expect job.close_rejecting(manager, "").status() == 400
+    expect report_statuses() == ["weighed", "pending", "pending", "pending"]
+
+    closing = job.close_rejecting(manager)
+    expect ["lost_grams", "allowed_grams", "excess_grams", "charge"].map(at => closing.json_at(at))
+      == ["1000", "200", "800", "120.00"]
+    after = report_statuses()
+    expect after == ["weighed", "rejected: nothing arrived", "rejected: nothing arrived", "pending"]
+
+    expect manager.post("/jobs/{job.id}/reopen", "").status() == 200
+    expect report_statuses() == after
+  })
+}
+
+test "a closing doesn't reject yarn that has reached the mill" {
+  with_server(() => {
+    (job, manager) = (mill.knitting_job(), mill.manager())
+    _ = job.dispatch(reading(10_000))
+    slip = job.bring_back("panels", reading(900)).int_at("id")
+    _ = job.clerk.post("/weighings/{slip}/void", "")
+    _ = job.report("waste")
+
+    refused = job.close_rejecting(manager)
+    expect refused.status() == 409 and refused.text_at("code") == "reports_pending"
+    expect report_statuses() == ["pending", "pending"]
+
+    _ = job.clerk.post("/reports/1/weigh", reading(9000))
+    expect job.close_rejecting(manager).json_at("charge") == "120.00"
+    expect report_statuses() == ["weighed", "rejected: nothing arrived"]
+  })
+}
+
+test "a closing's reason has a rejection's limits, and a clerk may give none" {
+  with_server(() => {
+    job = mill.knitting_job()
+    path = "/jobs/{job.id}/close"
+    for reason in [`""`, json.quote("羊".repeat(1001)), "5", "false", `["why"]`] {
+      body = "\{\"reject_pending\":{reason}\}"
+      expect admin().post(path, body).status() == 400
+      expect job.clerk.post(path, body).status() == 403
+    }
+
+    expect job.close_rejecting(job.clerk).status() == 403
+    _ = job.report("waste")
+    expect job.close_rejecting(admin(), "羊".repeat(1000)).status() == 200
+    expect job.close_rejecting(admin()).text_at("code") == "job_closed"
+    expect report_statuses() == ["rejected: {"羊".repeat(1000)}"]
+  })
+}
+
+test "a body that gives no reason makes no difference to a closing" {
+  with_server(() => {
+    model = mill.knitting_job()
+    for body in ["", `{}`, `{"reject_pending":null}`, `{"note":"done"}`, "[]", "not JSON"] {
+      job = model.another()
+      report = job.report("waste").int_at("id")
+      expect admin().post("/jobs/{job.id}/close", body).text_at("code") == "reports_pending"
+      _ = job.clerk.post("/reports/{report}/reject", `{"reason":"never came"}`)
+      expect job.clerk.post("/jobs/{job.id}/close", body).status() == 200
+    }
   })
 }

@@ -113,6 +113,18 @@ pub fn OpenJob.bring_back(self, kind: Str, body: Str) -> Reply {
 
 pub fn OpenJob.close(self) -> Reply { @clerk.post("/jobs/{@id}/close", "") }
 
+pub fn OpenJob.close_rejecting(self, by: TestClient, reason: Str = "nothing arrived") -> Reply {
+  by.post("/jobs/{@id}/close", json.object().put("reject_pending", reason).finish())
+}
+
+// Each of the mill's reports in order, as its status and any reason for its rejection.
+pub fn report_statuses() -> List<Text> {
+  json.parse(admin().get("/reports?limit=100").body).at("items").list(f: report => {
+    status = report.at("status").text()
+    if report.at("rejection_reason").opt_text() is some(reason) { "{status}: {reason}" } else { status }
+  })
+}
+
 pub fn OpenJob.statement(self, month: Str) -> Reply {
   @workshop.client.get("/workshops/{@workshop.id}/statements/{month}")
 }
