@@ -127,6 +127,76 @@ test "a reopening and a second closing" {
   })
 }
 
+// ## A closing that rejects what's pending
+
+fn close_rejecting(job: OpenJob) -> Int { job.close_rejecting(admin()).status() }
+
+test "a report that's filed as a manager closes the job is either rejected or refused" {
+  with_server(() => {
+    expect race(job => job.report("waste").status(), close_rejecting, (job, _) => {
+      filed = job.report("panels")
+      expect filed.status() == 201 or filed.text_at("code") == "job_closed"
+      filed.status()
+    })
+      == [
+        "(200, 201) closed lost 1000 charged [147.00]",
+        "(200, 409) closed lost 1000 charged [147.00]",
+      ]
+
+    expect admin().get("/reports?status=pending").int_at("items.size") == 0
+  })
+}
+
+test "a report that's weighed as a manager closes the job either counts or is rejected" {
+  with_server(() => {
+    expect race(
+      job => job.report("panels").int_at("id"),
+      close_rejecting,
+      (job, id) => job.clerk.post("/reports/{id}/weigh", reading(900)).status(),
+    )
+      == [
+        "(200, 201) closed lost 100 charged [12.00]",
+        "(200, 409) closed lost 1000 charged [147.00]",
+      ]
+  })
+}
+
+test "a return that's voided as a manager closes the job either counts or stops the closing" {
+  with_server(() => {
+    expect race(
+      job => job.bring_back("panels", reading(900)).int_at("id"),
+      close_rejecting,
+      (job, id) => job.clerk.post("/weighings/{id}/void", "").status(),
+    ) == ["(200, 409) closed lost 100 charged [12.00]", "(409, 200) open lost 0 charged []"]
+  })
+}
+
+test "a workshop can't hold off a closing by filing reports without a pause" {
+  set_time_limit(5m)
+  with_server(() => {
+    job = mill.knitting_job()
+    desks = List.filled_by(4, _ => mill.hire(admin(), "workshop", job.workshop.id).client)
+    set_peer("sql", :slow(round_trip))
+    (_, closed) = tasks.all(
+      () => tasks.map_index(desks.size, at => {
+        wait(round_trip * at * 2)
+        for _ in 0..100 {
+          if desks[at].post("/jobs/{job.id}/reports", `{"kind":"waste"}`).status() == 409 { return }
+        }
+
+        panic("the job is still open")
+      }),
+      () => {
+        wait(round_trip * 30)
+        close_rejecting(job)
+      },
+    )
+
+    expect closed == 200
+    expect admin().get("/reports?status=pending").int_at("items.size") == 0
+  })
+}
+
 // ## A booking and the end of its month
 
 // Runs `statement` in a transaction that stays open for 300 round trips.
