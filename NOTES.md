@@ -7,7 +7,6 @@ SPEC.md is silent on these. Each says what the service does until the owner deci
 - **Does waste use up the allowance?** No. Waste that a clerk has weighed is accounted for, and only fiber that never came back is a loss.
 - **What if more dry weight comes back than went out,** as when yarn takes up dye? It's shown as a surplus, apart from the grams returned. A job is settled as a whole, so its surplus offsets its later dispatches, but never another job's. So a gram of dye hides a gram of loss.
 - **Which returns does a surplus come out of?** The last, by `weighed_on`. If 1,000 g go out, and 1,000 g of panels come back before 50 g of waste, `waste` is 0. Backdating panels can make a month's `waste` negative. No charge depends on it. The alternative is to count waste in full, and take the surplus out of the goods.
-- **May a workshop keep its job from closing?** It can put off its charge by filing a new report whenever one is rejected, until a manager revokes its token. The alternative is a closing that rejects what's pending.
 - **Should a manager be the one who makes a month final?** Now it's the first person to read its statement, by the server's clock, and it can't be undone. If the clock is ten years fast just then, that workshop's later entries and charges are all dated ten years on.
 - **Should a credit that the first release missed be made up?** If its clock went back, it could date a reopening in the month before the closing, and no statement credits that. Mending the row would change a final statement. `select * from closing where reopened_on < date_trunc('month', booked_on)` finds any.
 - **Can yarn go straight from one workshop to the next?** Only if a clerk weighs it: as a return on one job, and a dispatch on the other.
@@ -21,7 +20,9 @@ SPEC.md is silent on these. Each says what the service does until the owner deci
 5. A workshop sees nothing of another's, and can't clear yarn from its account on its own word.
 6. Once a month is over, its statement doesn't change, even if the clock or the time zone is set back after it was given out.
 7. Once a manager is told that a token is revoked or replaced, nothing more is entered with it.
-8. Once a manager's token is known to be revoked, nothing more is entered with any token recorded as made by that manager either.
+8. Once a manager's token is revoked, and that's been answered, nothing more is entered with any token recorded as made by that manager.
+9. Nothing that a workshop does can stop a manager from closing its job.
+10. A closing rejects only its own job's pending reports, and only when a manager asks.
 
 ## Other rules
 - A job is one process, on one yarn, at one workshop. Its price, and its process's allowance, are fixed when it opens. No allowance is built in, so a manager sets one before a process's first job.
@@ -29,6 +30,7 @@ SPEC.md is silent on these. Each says what the service does until the owner deci
 - Rounding favors the workshop: dispatches and charges go down, and returns, waste and allowances go up.
 - A report counts only once a clerk has weighed it, even if it's of waste. The workshop's own `reported_grams` is just for comparison.
 - A job can't close while a report is pending, and takes no new report while 500 are pending.
+- A closing ignores any body that doesn't give `reject_pending`, even one that isn't JSON. A null doesn't give it. A body that does may have no other field.
 - A return of more than is held needs `accept_surplus`, unless the job's whole surplus is then at most a gram for each of its weighings. Voiding a dispatch needs no such confirmation, even if it leaves a surplus.
 - The oldest dispatch is the one with the earliest `weighed_on`, and then the one entered first. That date is the day of the entry unless the clerk gives an earlier one.
 - A statement goes by the day when something was entered, and not by `weighed_on`. It `is_final` five minutes after its month ends, and a month that hasn't begun has none.

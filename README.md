@@ -48,7 +48,7 @@ Each takes a bearer token, apart from `GET /healthz`. A workshop sees only its o
 | `POST /reports/:id/weigh` | clerk | The same, and `accept_surplus?` |
 | `POST /reports/:id/reject` | clerk | `reason` |
 | `POST /weighings/:id/void` | clerk | |
-| `POST /jobs/:id/close` | clerk | |
+| `POST /jobs/:id/close` | clerk | `reject_pending?`, which only a manager may give |
 | `POST /jobs/:id/reports` | workshop | `kind` (`panels`, `processed_yarn`, `leftover_yarn` or `waste`), `panel_count` for panels, `reported_grams?`, `note?` |
 | `GET /workshops`, `GET /processes` | workshop | |
 | `GET /jobs` | workshop | `workshop_id?`, `status?` (`open` or `closed`) |
@@ -57,6 +57,12 @@ Each takes a bearer token, apart from `GET /healthz`. A workshop sees only its o
 | `GET /workshops/:id/statements/:month`, such as `2027-03` | workshop | |
 
 A long list has a `next`, to pass as `?after=`. A write that's repeated within a day with the same `Idempotency-Key` header is done once, apart from making a token. An error is `{"error": "…"}`, and a conflict also has a `code`. NOTES.md has the smaller rules, and the open questions.
+
+## Closing over pending reports
+
+A job with a pending report doesn't close, and the `code` is `reports_pending`. A manager can send `{"reject_pending": "a reason"}`, of 1 to 1,000 characters, to reject all of that job's pending reports and close it in one step. If the closing is refused, nothing is rejected. Reopening leaves them rejected.
+
+If a pending report was weighed before, and that weighing was voided, its yarn has reached the mill. The closing is then still refused, until that report is weighed or rejected by itself.
 
 ## Tokens
 

@@ -55,7 +55,7 @@ fn find_bearer(take token_hash: [u8; 32]) -> auth.LookupResult<Bearer> {
 
 // Anyone who has signed in. `workshop_id` is none for the mill's own people, who see every
 // workshop.
-pub check User { pub readonly account_id: Int, workshop_id: Int? }
+pub check User { pub readonly account_id: Int, role: Role, workshop_id: Int? }
 
 pub User is verbs.Caller<Bearer> {
   checks = ["workshop"]
@@ -88,13 +88,19 @@ pub Manager is verbs.Caller<Bearer> {
   }
 }
 
+// For a clerk's route that has a part which only a manager may use.
+pub fn Clerk.as_manager(self) -> Manager? {
+  if @user.role is :manager { Manager { clerk: self } } else { none }
+}
+
 pub fn Manager.account_id(self) -> Int { @clerk.user.account_id }
 
 // The token may have ended since `sign_in`, so it's looked up again. A transaction that may write
 // also locks its row, so that a revocation waits for the commit. That lock isn't a shared one,
 // because a stream of those could keep the revocation waiting for good.
 fn look_up_user(edit tx: Tx, bearer: Bearer) -> User {
-  :account(_, hash) = bearer else return User { account_id: admin_id, workshop_id: none }
+  :account(_, hash) = bearer
+    else return User { account_id: admin_id, role: :manager, workshop_id: none }
   holder = Accounts.rows().where("token_hash = {hash}")
   found = if tx.one<Bool>("select current_setting('transaction_read_only')::boolean") == true {
     tx.one<Identity>("select * from {holder}")
@@ -103,7 +109,7 @@ fn look_up_user(edit tx: Tx, bearer: Bearer) -> User {
   }
 
   identity = found else fail error.new(401, code: "token_revoked")
-  User { account_id: identity.id, workshop_id: identity.workshop_id }
+  User { account_id: identity.id, role: identity.role, workshop_id: identity.workshop_id }
 }
 
 // ## Accounts

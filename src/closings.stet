@@ -1,22 +1,50 @@
 // Closing a job turns what's still held into a loss. It's the only thing that charges a workshop.
 import error
+import json { Json }
 import server/db { Tx }
 import server/http
 import server/row
 import server/verbs { Verbs }
-import ./access { Clerk }
+import ./access { Clerk, Manager }
 import ./book { Closing }
 import ./jobs
-import ./reports
+import ./reports { Remark }
 
 pub fn add_routes(edit router: http.Router<access.Bearer>) {
   router.change("POST /jobs/:id/close", close_job)
 }
 
-fn close_job(clerk: Clerk, edit tx: Tx, id: Int) -> Closing {
-  job = jobs.find_open(edit tx, clerk.user, id)
+data Rejection is Json { reject_pending: Remark }
 
-  // The workshop would be charged for yarn that's waiting at the scales.
+// Returns who asks for the pending reports to be rejected, and why. A body that doesn't ask for
+// that is ignored, whatever else it has.
+fn read_rejection(
+  clerk: Clerk,
+  body: http.Body,
+  rejection: http.Later<Rejection>,
+) -> (Manager, Remark)? {
+  doc = json.parse(body.bytes) catch _ { return none }
+  if not doc.at("reject_pending").has_value() { return none }
+
+  manager = clerk.as_manager() else fail error.forbidden("only a manager may give reject_pending")
+  (manager, rejection.read().reject_pending)
+}
+
+fn close_job(
+  clerk: Clerk,
+  edit tx: Tx,
+  id: Int,
+  body: http.Body,
+  rejection: http.Later<Rejection>,
+) -> Closing {
+  asked = read_rejection(clerk, body, rejection)
+  job = jobs.find_open(edit tx, clerk.user, id)
+  if asked is some((manager, reason)) {
+    reports.reject_never_weighed(edit tx, manager, job, reason)
+  }
+
+  // The workshop would be charged for yarn that's waiting at the scales. A refusal also undoes the
+  // rejections.
   if reports.count_pending(edit tx, clerk.user, job) > 0 {
     fail error.conflict("weigh or reject this job's reports first", code: "reports_pending")
   }

@@ -121,7 +121,11 @@ pub fn OpenJob.close_rejecting(self, by: TestClient, reason: Str = "nothing arri
 pub fn report_statuses() -> List<Text> {
   json.parse(admin().get("/reports?limit=100").body).at("items").list(f: report => {
     status = report.at("status").text()
-    if report.at("rejection_reason").opt_text() is some(reason) { "{status}: {reason}" } else { status }
+    if report.at("rejection_reason").opt_text() is some(reason) {
+      "{status}: {reason}"
+    } else {
+      status
+    }
   })
 }
 

@@ -8,7 +8,7 @@ import server/http { Created }
 import server/row
 import server/row_ids { Id }
 import server/verbs { Verbs }
-import ./access { Clerk, Reports, User }
+import ./access { Clerk, Manager, Reports, User }
 import ./calendar
 import ./inputs { Paging }
 import ./jobs { Job }
@@ -69,7 +69,7 @@ pub fn find_pending(edit tx: Tx, user: User, id: Int) -> Report {
 }
 
 type PanelCount = Int where it >= 1
-type Remark = Text where 1 <= it.char_count() <= 1000
+pub type Remark = Text where 1 <= it.char_count() <= 1000
 
 data NewReport is Json {
   kind: Kind,
@@ -107,4 +107,15 @@ fn reject_report(clerk: Clerk, edit tx: Tx, id: Int, rejection: Rejection) -> Re
   rejected = Report { ..report, status: :rejected, rejection_reason: rejection.reason }
   tx.save(access.reports_to_decide(clerk), report, rejected)
   rejected
+}
+
+// A report that was weighed before stays pending, since its yarn has reached the mill.
+pub fn reject_never_weighed(edit tx: Tx, manager: Manager, job: Job, reason: Remark) {
+  tx.execute("""
+    update {access.reports_to_decide(manager.clerk)}
+    set status = 'rejected', rejection_reason = {reason}
+    where job_id = {job.id} and status = 'pending' and id not in (
+      select weighing.report_id from {access.visible_weighings(manager.clerk.user)}
+      where weighing.job_id = {job.id} and weighing.report_id is not null)
+    """)
 }
