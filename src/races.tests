@@ -255,6 +255,7 @@ fn every_write(model: OpenJob, account_id: Int) -> List<(Text, Text, Text)> {
   (weighing, report) =
     (open.dispatch(reading(1000)).int_at("id"), open.report("waste").int_at("id"))
   _ = closed.close()
+  unread = admin().post("/workshops", "\{\"name\":\"Unread by {account_id}\"\}").int_at("id")
   [
     ("POST", "/accounts", `{"name":"Eve","role":"clerk"}`),
     ("POST", "/accounts/{account_id}/token", ""),
@@ -268,6 +269,7 @@ fn every_write(model: OpenJob, account_id: Int) -> List<(Text, Text, Text)> {
     ("POST", "/weighings/{weighing}/void", ""),
     ("POST", "/jobs/{empty.id}/close", ""),
     ("POST", "/jobs/{closed.id}/reopen", ""),
+    ("GET", "/workshops/{unread}/statements/2027-01", ""),  // This makes the month final.
   ]
 }
 
@@ -287,7 +289,7 @@ fn saved_rows() -> List<List<Text?>> {
 test "once a token has been revoked or replaced, nothing more is saved in its name" {
   set_time_limit(5m)
   with_server(() => {
-    (model, which) = (mill.knitting_job(), each(0..12))
+    (model, which) = (mill.knitting_job(), each(0..13))
     var outcomes = List<Text>()
     for head_start in -4..=max_head_start {
       dismissed = mill.manager()
