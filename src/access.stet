@@ -55,7 +55,7 @@ fn find_bearer(take token_hash: [u8; 32]) -> auth.LookupResult<Bearer> {
 
 // Anyone who has signed in. `workshop_id` is none for the mill's own people, who see every
 // workshop.
-pub check User { pub readonly account_id: Int, role: Role, workshop_id: Int? }
+pub check User { pub readonly account_id: Int, role: Role, workshop_id: Int?, bearer: Bearer }
 
 pub User is verbs.Caller<Bearer> {
   checks = ["workshop"]
@@ -100,7 +100,7 @@ pub fn Manager.account_id(self) -> Int { @clerk.user.account_id }
 // because a stream of those could keep the revocation waiting for good.
 fn look_up_user(edit tx: Tx, bearer: Bearer) -> User {
   :account(_, hash) = bearer
-    else return User { account_id: admin_id, role: :manager, workshop_id: none }
+    else return User { account_id: admin_id, role: :manager, workshop_id: none, bearer }
   holder = Accounts.rows().where("token_hash = {hash}")
   found = if tx.one<Bool>("select current_setting('transaction_read_only')::boolean") == true {
     tx.one<Identity>("select * from {holder}")
@@ -109,8 +109,11 @@ fn look_up_user(edit tx: Tx, bearer: Bearer) -> User {
   }
 
   identity = found else fail error.new(401, code: "token_revoked")
-  User { account_id: identity.id, role: identity.role, workshop_id: identity.workshop_id }
+  User { account_id: identity.id, role: identity.role, workshop_id: identity.workshop_id, bearer }
 }
+
+// Call this before a write in any transaction but the one that admitted the user.
+pub fn User.confirm_token(self, edit tx: Tx) { _ = look_up_user(edit tx, @bearer) }
 
 // ## Accounts
 

@@ -42,6 +42,7 @@ pub fn final_through(edit tx: Tx, user: User, id: Int) -> Date? {
 }
 
 pub fn make_final(edit tx: Tx, user: User, id: Int, through: Date) {
+  user.confirm_token(edit tx)
   tx.execute("""
     update {access.workshops_to_make_final(user)} set final_through = {through}
     where id = {id} and (final_through is null or final_through < {through})
