@@ -2,7 +2,7 @@ import json
 import keys
 import sql
 import tasks
-import server/scenarios
+import server/scenarios { Reply }
 import ./mill { admin, reading, report_statuses, with_server }
 
 with scenarios
@@ -37,6 +37,29 @@ test "a job can't close while a report is waiting to be weighed" {
     expect job.close().text_at("code") == "reports_pending"
     _ = job.clerk.post("/reports/1/reject", `{"reason":"wrong job"}`)
     expect job.close().status() == 200
+  })
+}
+
+fn listed_ids(page: Reply) -> List<Int> {
+  List.filled_by(page.int_at("items.size"), at => page.int_at("items.{at}.id"))
+}
+
+// Job 2 has a neighbor on each side, so a comparison that's loose in either direction shows.
+test "only a job's own reports hold up its closing, and a list has only what it's asked for" {
+  with_server(() => {
+    (first, job) = (mill.knitting_job(), mill.knitting_job("Others"))
+    for one in [first, job, job.another()] {
+      _ = one.dispatch(reading(10_000))
+      _ = one.report("leftover_yarn")
+    }
+
+    _ = job.clerk.post("/reports/2/weigh", reading(9000))
+    expect listed_ids(job.clerk.get("/jobs?workshop_id=1")) == [1]
+    expect listed_ids(job.clerk.get("/jobs?workshop_id=2")) == [2, 3]
+    expect listed_ids(job.clerk.get("/reports?job_id=2")) == [2]
+
+    expect job.close().json_at("charge") == "120.00"
+    expect report_statuses() == ["pending", "weighed", "pending"]
   })
 }
 
