@@ -1,5 +1,8 @@
 #!/usr/bin/env python3
-"""Runs a long job through the built server, with each number at its limit and four clerks at once."""
+"""Runs a long job through the built server, with each number at its limit and four clerks at once.
+
+Then closes a job over all the reports that it can have, and dismisses a manager who made many tokens.
+"""
 import json
 import os
 import subprocess
@@ -13,22 +16,28 @@ TOKEN = "the-admin-token-for-this-script"
 MAX_GRAMS = MAX_PRICE = 10_000_000
 MAX_PENDING = 500
 DISPATCHES = 1500
+TOKENS = 300
 
 
-def call(method, path, body=None, status=200):
+def send(method, path, body=None, token=TOKEN):
     request = urllib.request.Request(
         os.environ["URL"] + path,
         method=method,
         data=None if body is None else json.dumps(body).encode(),
-        headers={"Authorization": f"Bearer {TOKEN}", "Content-Type": "application/json"},
+        headers={"Authorization": f"Bearer {token}", "Content-Type": "application/json"},
     )
     try:
         reply = urllib.request.urlopen(request, timeout=60)
     except urllib.error.HTTPError as refusal:
         reply = refusal
     text = reply.read()
-    assert reply.status == status, (method, path, reply.status, text)
-    return json.loads(text, parse_float=Decimal)
+    return reply.status, json.loads(text or "null", parse_float=Decimal)
+
+
+def call(method, path, body=None, status=200, token=TOKEN):
+    actual, reply = send(method, path, body, token)
+    assert actual == status, (method, path, actual, reply)
+    return reply
 
 
 def wait_until_up():
@@ -66,11 +75,50 @@ def run_job():
     assert statement["amount_due"] == sum(lost) // 1000 * MAX_PRICE
 
 
+def hire(role, workshop_id=None, maker=TOKEN):
+    id = call("POST", "/accounts", {"name": role, "role": role, "workshop_id": workshop_id}, 201, maker)["id"]
+    return id, call("POST", f"/accounts/{id}/token", None, 201, maker)["token"]
+
+
+def close_over_reports(pending):
+    """Closes a job that has `pending` reports, while its workshop files more on eight connections."""
+    job = call("POST", "/jobs", {"workshop_id": 1, "process": "knitting", "yarn": "grey", "price_per_dry_kg": 1}, 201)
+    path, report = f"/jobs/{job['id']}", {"kind": "waste", "note": "羊" * 1000}
+    _, knitter = hire("workshop", 1)
+    for _ in range(pending):
+        call("POST", f"{path}/reports", report, 201, knitter)
+
+    def file_until_closed():
+        deadline = time.monotonic() + 60
+        while time.monotonic() < deadline:
+            status, reply = send("POST", f"{path}/reports", report, knitter)
+            if status != 201 and reply.get("code") != "too_many_pending":
+                return reply.get("code")
+
+    with ThreadPoolExecutor(8) as desks:
+        endings = [desks.submit(file_until_closed) for _ in range(8)]
+        time.sleep(0.1)
+        call("POST", f"{path}/close", {"reject_pending": "羊" * 1000})
+    assert [ending.result() for ending in endings] == ["job_closed"] * 8
+    assert call("GET", "/reports?status=pending")["items"] == []
+
+
+def dismiss_manager():
+    id, manager = hire("manager")
+    tokens = [hire("clerk", maker=manager)[1] for _ in range(TOKENS)]
+    call("DELETE", f"/accounts/{id}/token", None, 204)
+    for token in [manager, *tokens]:
+        call("GET", "/jobs", None, 401, token)
+
+
 with open("server.log", "w") as log:
     server = subprocess.Popen([os.environ["PROGRAM"]], env={**os.environ, "ADMIN_TOKEN": TOKEN}, stderr=log)
 try:
     wait_until_up()
     run_job()
+    close_over_reports(MAX_PENDING)
+    close_over_reports(1)
+    dismiss_manager()
 finally:
     server.terminate()
     server.wait()
