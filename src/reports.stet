@@ -109,13 +109,14 @@ fn reject_report(clerk: Clerk, edit tx: Tx, id: Int, rejection: Rejection) -> Re
   rejected
 }
 
-// A report that was weighed before stays pending, since its yarn has reached the mill.
+// A report whose weighing was voided stays pending, since its yarn has reached the mill.
 pub fn reject_never_weighed(edit tx: Tx, manager: Manager, job: Job, reason: Remark) {
   tx.execute("""
     update {access.reports_to_decide(manager.clerk)}
     set status = 'rejected', rejection_reason = {reason}
     where job_id = {job.id} and status = 'pending' and id not in (
       select weighing.report_id from {access.visible_weighings(manager.clerk.user)}
-      where weighing.job_id = {job.id} and weighing.report_id is not null)
+      where weighing.job_id = {job.id} and weighing.report_id is not null
+        and weighing.voided_on is not null)
     """)
 }
