@@ -1,16 +1,7 @@
 # Notes
 
 ## Open questions
-SPEC.md is silent on these. Each says what the service does until the owner decides.
-
-- **Do the mill's meters show moisture content or regain?** A reading is taken as content: water as a share of the weight without packaging. Regain, which is water as a share of the dry fiber, has to be converted first: content = 100 × regain / (100 + regain).
-- **Does waste use up the allowance?** No. Waste that a clerk has weighed is accounted for, and only fiber that never came back is a loss.
-- **What if more dry weight comes back than went out,** as when yarn takes up dye? It's shown as a surplus, apart from the grams returned. A job is settled as a whole, so its surplus offsets its later dispatches, but never another job's. So a gram of dye hides a gram of loss.
-- **Which returns does a surplus come out of?** The last, by `weighed_on`. If 1,000 g go out, and 1,000 g of panels come back before 50 g of waste, `waste` is 0. Backdating panels can make a month's `waste` negative. No charge depends on it. The alternative is to count waste in full, and take the surplus out of the goods.
-- **Should a manager be the one who makes a month final?** Now it's the first person to read its statement, by the server's clock, and it can't be undone. If the clock is ten years fast just then, that workshop's later entries and charges are all dated ten years on.
-- **Should a credit that the first release missed be made up?** If its clock went back, it could date a reopening in the month before the closing, and no statement credits that. Mending the row would change a final statement. `select * from closing where reopened_on < date_trunc('month', booked_on)` finds any.
-- **Can yarn go straight from one workshop to the next?** Only if a clerk weighs it: as a return on one job, and a dispatch on the other.
-- **May a workshop tell how busy the others are?** Jobs, reports and weighings are numbered across the whole mill, so the gaps in its own ids tell how many the others have, though not whose or what. Hiding that would change the ids in the API.
+None.
 
 ## Rules that must always hold
 1. Every dry gram that we sent is returned, still held, recorded as waste or lost.
@@ -20,13 +11,18 @@ SPEC.md is silent on these. Each says what the service does until the owner deci
 5. A workshop sees nothing of another's, and can't clear yarn from its account on its own word.
 6. Once a month is over, its statement doesn't change, even if the clock or the time zone is set back after it was given out.
 7. Once a manager is told that a token is revoked or replaced, nothing more is entered with it.
-8. Once a manager's token is revoked, and that's been answered, nothing more is entered with any token recorded as made by that manager.
+8. Once a manager is told that a manager's token is revoked, nothing more is entered with any token recorded as made by that account.
 9. Nothing that a workshop does can stop a manager from closing its job.
 10. A closing rejects only its own job's pending reports, and only when a manager asks.
 
 ## Other rules
 - A job is one process, on one yarn, at one workshop. Its price, and its process's allowance, are fixed when it opens. No allowance is built in, so a manager sets one before a process's first job.
 - Weights are whole grams, up to ten tonnes a weighing. Percentages and money have two decimal places. There's one currency, and a price is at most 10,000,000 a kilogram.
+- A reading is moisture content: water as a share of the weight without packaging.
+- Waste doesn't use up the allowance. Waste that a clerk has weighed is accounted for, and only fiber that never came back is a loss.
+- More dry weight than went out is a surplus, shown apart from the grams returned. A job is settled as a whole, so its surplus offsets its later dispatches, but never another job's.
+- A surplus comes out of the job's last returns, by `weighed_on`. If 1,000 g go out, and 1,000 g of panels come back before 50 g of waste, `waste` is 0. Backdating panels can make a month's `waste` negative. No charge depends on it.
+- Yarn passes between workshops as a return on one job and a dispatch on the other, which a clerk weighs.
 - Rounding favors the workshop: dispatches and charges go down, and returns, waste and allowances go up.
 - A report counts only once a clerk has weighed it, even if it's of waste. The workshop's own `reported_grams` is just for comparison.
 - A job can't close while a report is pending, and takes no new report while 500 are pending.
@@ -34,11 +30,13 @@ SPEC.md is silent on these. Each says what the service does until the owner deci
 - A return of more than is held needs `accept_surplus`, unless the job's whole surplus is then at most a gram for each of its weighings. Voiding a dispatch needs no such confirmation, even if it leaves a surplus.
 - The oldest dispatch is the one with the earliest `weighed_on`, and then the one entered first. That date is the day of the entry unless the clerk gives an earlier one.
 - A statement goes by the day when something was entered, and not by `weighed_on`. It `is_final` five minutes after its month ends, and a month that hasn't begun has none.
-- The first `GET` of a finished month's statement saves that it's final, along with that workshop's earlier months. So the route has no `HEAD`.
+- The first `GET` of a finished month's statement, whoever sends it, saves that it's final, along with that workshop's earlier months. That goes by the server's clock, and can't be undone. The route has no `HEAD`.
 - If the server's date is on or before a final statement, that workshop's entries are dated the first day after it.
 - If the clock goes back, nothing is dated before its job's last weighing, void, closing or reopening. It takes that later date. A weighing that was voided on its own day holds back only a closing.
 - A weighing can be voided while its job is open. Voiding a return makes its report pending again.
 - Reopening a job turns its loss back into yarn held, and credits its charge. A correction is on the statement of the month when it's made, so a figure there may be negative.
+- Jobs, reports and weighings are numbered across the whole mill, so the gaps in a workshop's own ids tell how many the others have, though not whose or what.
 - `GET /healthz` says that the server is up, even if the database isn't.
 - A job's page and a statement aren't paged. They work with 100,000 weighings, and fail with 500 at 400,000.
 - One account's writes take turns, apart from the admin's, and revoking its token waits for the one that's under way.
+- Any manager may revoke any token but the admin's, including their own or another manager's. Making the admin's token gets 409 for the admin, and 403 for other managers.

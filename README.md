@@ -5,6 +5,12 @@ An HTTP service on Postgres that follows a mill's cashmere through outside dyers
     dry grams = (gross − packaging) × (1 − moisture%)
     charge    = (lost − allowance% × sent) × price per dry kg / 1000, and never less than 0
 
+A reading is moisture content, which is water as a share of the weight without packaging. If a meter shows regain, which is water as a share of the dry fiber, convert it first:
+
+    content = 100 × regain / (100 + regain)
+
+A job is settled as a whole, so each gram of dye that the yarn takes up can hide a gram of loss, even from a later dispatch. Open a job for each dye lot.
+
 ## Running it
 
 Build it with `stet build`, and give it an empty database on Postgres 14 or later:
@@ -14,6 +20,8 @@ Build it with `stet build`, and give it an empty database on Postgres 14 or late
     tmp/main &
 
 It listens on `HOST` and `PORT`, by default 127.0.0.1:8080. Set `HOSTS` to the names that it's called by, and `MILL_TIME_ZONE`, such as `Asia/Ulaanbaatar`, if the mill's days aren't UTC's.
+
+**Keep the server's clock right.** The first person to read a finished month's statement makes it final, and that can't be undone. If the clock is ten years fast just then, that workshop's later entries and charges are all dated ten years on.
 
 When you upgrade from a build that didn't record who made each token, stop all of its copies first. It won't start again on that database.
 
@@ -56,7 +64,7 @@ Each takes a bearer token, apart from `GET /healthz`. A workshop sees only its o
 | `GET /reports` | workshop | `job_id?`, `status?` (`pending`, `weighed` or `rejected`) |
 | `GET /workshops/:id/statements/:month`, such as `2027-03` | workshop | |
 
-A long list has a `next`, to pass as `?after=`. A write that's repeated within a day with the same `Idempotency-Key` header is done once, apart from making a token. An error is `{"error": "…"}`, and a conflict also has a `code`. NOTES.md has the smaller rules, and the open questions.
+A long list has a `next`, to pass as `?after=`. A write that's repeated within a day with the same `Idempotency-Key` header is done once, apart from making a token. An error is `{"error": "…"}`, and a conflict also has a `code`. NOTES.md has the smaller rules.
 
 ## Closing over pending reports
 
@@ -97,11 +105,13 @@ When a job has a surplus, what's proved is the sum of `returned` and `waste`, an
 - A job has one closing in force at most, and can't close while a report is pending. A report counts once.
 - A closed job's weighings can't be added to or voided, and no weighing or closing is deleted, or has its job, figures or dates rewritten.
 - No weighing, void, closing or reopening is in the name of a workshop's account.
-- No token outlasts the revocation of the manager who's recorded as its maker, and no manager's token is recorded as made by anyone but the admin or that manager.
+- A token's recorded maker is the admin or still has a token, so a revocation can't leave one behind. No manager's token is recorded as made by anyone but the admin or that manager.
 
 ### Only tested
 - **That the routes load and save the right rows,** turn a month into its days, and send what was worked out. src/paper.tests compares them with paper totals, for three jobs at two workshops, with any terms, crashes and a clock that goes back. It also checks the order of dispatches, and that each month ends with weighings that really counted together.
 - **That a final statement doesn't change, from end to end.** Its figures are proved and its dates are checked, as above, but saving it as final before it's sent is only tested.
 - **Who may see and do what.** src/main.tests tries each route as each role. It also compares all that a workshop is sent with and without another's weighings, closings and reports. The one leak that it found is in the ids (NOTES.md).
+- **Who may make a token, and that the right maker is recorded.** src/tokens.tests has people add accounts and make and revoke tokens in any order, and checks which tokens work, and that nobody who's dismissed has kept one.
+- **That a manager can close any job, and which reports that rejects.** src/pending.tests compares them with a list, for three jobs at two workshops.
 - **Which return** is set against which dispatch, and which weighings and closings a statement's line lists.
-- **Requests at the same time.** src/races.tests runs a closing against each other write on its job, at 65 head starts each, and holds a booking up while its month becomes final. It also runs twelve kinds of write against the end of their token.
+- **Requests at the same time.** src/races.tests runs a closing against each other write on its job, at 65 head starts each, and holds a booking up while its month becomes final. It runs a closing that rejects reports against a report, a weighing, a void and a stream of reports. It also runs thirteen kinds of write against the end of their token, and a dispatch and a new token against the dismissal of the manager behind them.

@@ -93,8 +93,8 @@ test "a workshop can't tell that another was sent yarn, had a weighing voided or
   })
 }
 
-// Ids are shared by the whole mill, so a new report's id tells how many others there are. That's an
-// open question in NOTES.md.
+// Ids are shared by the whole mill, so a new report's id tells how many others there are. NOTES.md
+// allows that.
 test "a workshop can't tell what another has reported" {
   set_time_limit(5m)
   expect_hidden(except: ["POST /jobs/:id/reports"], rival => {

@@ -90,7 +90,7 @@ test "a statement is final five minutes after the mill's own midnight" {
   })
 }
 
-// The claims leave this open, and so does the spec (NOTES.md).
+// The claims leave this rule of NOTES.md open.
 test "a surplus comes out of whatever was weighed last" {
   with_server(() => {
     job = mill.knitting_job()
