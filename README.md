@@ -78,7 +78,7 @@ Only the admin adds a manager's account or makes a manager's token. Other manage
 
 `GET /accounts` shows `has_token`, which is always true for the admin, and `token_made_by`, the id of the account that made the current token.
 
-Tokens from before makers were recorded keep working, and have no `token_made_by`. **When a manager leaves, replace those too,** since that manager may have seen them. If one is or was another manager's, revoke that account's token before you make its new one. That also ends any token that was made with the old one.
+Tokens from before makers were recorded keep working, and have no `token_made_by`. **When a manager leaves, replace those too,** since that manager may have seen them. A manager's old token can also have been used to make others, including its own replacement, whose `token_made_by` is then that same account. So for each manager who had an old token, revoke the current one before you make the new one.
 
 ## What's proved, and what's tested
 
