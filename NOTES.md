@@ -14,6 +14,9 @@ None.
 8. Once a manager is told that a manager's token is revoked, nothing more is entered with any token recorded as made by that account.
 9. Nothing that a workshop does can stop a manager from closing its job.
 10. A closing rejects only its own job's pending reports, and only when a manager asks.
+11. A hand-over's halves have one reading, and on every day both count or neither does, whatever is done at the same moment.
+12. On every trail, `from_mill` + `surplus` = `to_mill` + `waste` + `held` + `lost` + `rounding`.
+13. A workshop is never told which job its yarn came from or went to.
 
 ## Other rules
 - A job is one process, on one yarn, at one workshop. Its price, and its process's allowance, are fixed when it opens. No allowance is built in, so a manager sets one before a process's first job.
@@ -22,7 +25,10 @@ None.
 - Waste doesn't use up the allowance. Waste that a clerk has weighed is accounted for, and only fiber that never came back is a loss.
 - More dry weight than went out is a surplus, shown apart from the grams returned. A job is settled as a whole, so its surplus offsets its later dispatches, but never another job's.
 - A surplus comes out of the job's last returns, by `weighed_on`. If 1,000 g go out, and 1,000 g of panels come back before 50 g of waste, `waste` is 0. Backdating panels can make a month's `waste` negative. No charge depends on it.
-- Yarn passes between workshops as a return on one job and a dispatch on the other, which a clerk weighs.
+- Yarn passes between workshops as a return on one job and a dispatch on the other, which a clerk weighs. They're a hand-over only if they were booked together, by `to_job_id`. Those that were entered separately are never joined.
+- A hand-over with several faults is refused for the first of these: the report isn't pending, `to_job_id` is its own job, is unknown or is closed, the report isn't of yarn, the packaging or the date is impossible, or it's more than is held.
+- A hand-over, or its void, takes the later of its two jobs' booking days. That's also its `weighed_on` unless the clerk gives an earlier one. So if the clock has gone back, one workshop's final statement can put off another's entries.
+- A workshop doesn't see `hand_over` even if both jobs are its own.
 - Rounding favors the workshop: dispatches and charges go down, and returns, waste and allowances go up.
 - A report counts only once a clerk has weighed it, even if it's of waste. The workshop's own `reported_grams` is just for comparison.
 - A job can't close while a report is pending, and takes no new report while 500 are pending.
@@ -33,7 +39,7 @@ None.
 - The first `GET` of a finished month's statement, whoever sends it, saves that it's final, along with that workshop's earlier months. That goes by the server's clock, and can't be undone. The route has no `HEAD`.
 - If the server's date is on or before a final statement, that workshop's entries are dated the first day after it.
 - If the clock goes back, nothing is dated before its job's last weighing, void, closing or reopening. It takes that later date. A weighing that was voided on its own day holds back only a closing.
-- A weighing can be voided while its job is open. Voiding a return makes its report pending again.
+- A weighing can be voided while its job is open, and a hand-over while both of its jobs are. Voiding a return makes its report pending again.
 - Reopening a job turns its loss back into yarn held, and credits its charge. A correction is on the statement of the month when it's made, so a figure there may be negative.
 - Jobs, reports and weighings are numbered across the whole mill, so the gaps in a workshop's own ids tell how many the others have, though not whose or what.
 - `GET /healthz` says that the server is up, even if the database isn't.
