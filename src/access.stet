@@ -77,6 +77,11 @@ pub Clerk is verbs.Caller<Bearer> {
   }
 }
 
+// For a route that shows the mill's own people more than it shows a workshop.
+pub fn User.as_clerk(self) -> Clerk? {
+  if @role is :clerk | :manager { Clerk { user: self } } else { none }
+}
+
 pub check Manager { pub readonly clerk: Clerk }
 
 pub Manager is verbs.Caller<Bearer> {
@@ -198,6 +203,14 @@ pub fn closings_to_book(_: Clerk) -> sql.Writable<Closings, sql.Everyone> { Clos
 pub fn visible_closings(user: User) -> sql.Rows<Closings> {
   Closings.rows().where("job_id in (select job.id from {visible_jobs(user)})").read_only()
 }
+
+// ## Hand-overs
+// A workshop is never told which job its yarn came from or went to, so even reading takes a Clerk.
+
+pub type HandOvers {}
+HandOvers is tables.Shared { name = "hand_over" }
+
+pub fn hand_overs(_: Clerk) -> sql.Writable<HandOvers, sql.Everyone> { HandOvers.rows() }
 
 // ## Reports
 

@@ -325,5 +325,38 @@ pub Migrations is db.Schema {
           where maker.id = account.token_made_by and maker.token_hash is not null)
         """,
     ),
+
+    // A hand-over is kept apart from its two weighings, since workshops read those.
+    db.step(
+      "create_hand_over",
+      """
+        create table hand_over (
+          return_id bigint primary key references weighing,
+          dispatch_id bigint not null unique references weighing,
+          from_job_id bigint not null references job,
+          to_job_id bigint not null references job,
+          constraint handed_to_another_job check (from_job_id <> to_job_id));
+        create index hand_over_from_job on hand_over (from_job_id);
+        create index hand_over_to_job on hand_over (to_job_id)
+        """,
+    ),
+    db_rules.on_update("hand_over_is_final", "hand_over", "false"),
+    db_rules.on_delete("hand_over_is_kept", "hand_over", "false"),
+    db_rules.always(
+      "halves_agree",
+      "hand_over",
+      """
+        exists (
+          select 1 from weighing back, weighing sent
+          where back.id = hand_over.return_id and sent.id = hand_over.dispatch_id
+            and back.job_id = hand_over.from_job_id and sent.job_id = hand_over.to_job_id
+            and back.kind in ('processed_yarn', 'leftover_yarn') and sent.kind = 'dispatch'
+            and (back.gross_grams, back.packaging_grams, back.moisture_percent,
+                 back.weighed_on, back.booked_on, back.voided_on)
+              is not distinct from
+                (sent.gross_grams, sent.packaging_grams, sent.moisture_percent,
+                 sent.weighed_on, sent.booked_on, sent.voided_on))
+        """,
+    ),
   ]
 }

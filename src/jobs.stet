@@ -71,6 +71,12 @@ pub fn booking_day(edit tx: Tx, clerk: Clerk, job: Job, follows: Date? = none) -
   ])
 }
 
+// The halves of a hand-over are booked on one day, which has to suit the `other` job too.
+pub fn shared_booking_day(edit tx: Tx, clerk: Clerk, job: Job, other: Job?) -> Date {
+  day = booking_day(edit tx, clerk, job)
+  if other is some(other_job) { max(day, booking_day(edit tx, clerk, other_job)) } else { day }
+}
+
 fn closings_in_force(user: User) -> sql.Rows<access.Closings> {
   access.visible_closings(user).where("reopened_on is null")
 }

@@ -15,6 +15,7 @@ fn set_up_workshop(name: Str) -> Customer {
   _ = job.dispatch(reading(5000, "15"))
   _ = job.bring_back("panels", mill.accepting_surplus(reading(1000, "10")))
   _ = job.bring_back("waste", mill.accepting_surplus(reading(10), false))
+  _ = job.hand_to(job.another(), reading(500), "leftover_yarn")
   _ = job.close()
   _ = admin().post("/jobs/{job.id}/reopen", "")
   _ = job.report("waste")

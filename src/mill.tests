@@ -63,17 +63,27 @@ pub fn workshop(name: Str) -> Subcontractor {
 
 pub data OpenJob { id: Int, clerk: TestClient, workshop: Subcontractor }
 
-// Opens a job at a new workshop. It may lose 2%, and a dry gram costs 0.15.
-pub fn knitting_job(name: Str = "Knitters") -> OpenJob {
-  _ = admin().put("/processes/knitting", `{"allowance_percent":2}`)
-  (opener, knitter) = (clerk(), workshop(name))
+// Opens a job at a new workshop. A dry gram costs 0.15.
+fn first_job(name: Str, process: Str, allowance_percent: Str) -> OpenJob {
+  _ = admin().put("/processes/{process}", "\{\"allowance_percent\":{allowance_percent}\}")
+  (opener, contractor) = (clerk(), workshop(name))
   body = json.object()
-    .put("workshop_id", knitter.id)
-    .put("process", "knitting")
+    .put("workshop_id", contractor.id)
+    .put("process", process)
     .put("yarn", "2/28 for {name}")
     .put("price_per_dry_kg", 150)
     .finish()
-  OpenJob { id: opener.post("/jobs", body).int_at("id"), clerk: opener, workshop: knitter }
+  OpenJob { id: opener.post("/jobs", body).int_at("id"), clerk: opener, workshop: contractor }
+}
+
+// It may lose 2%.
+pub fn knitting_job(name: Str = "Knitters") -> OpenJob { first_job(name, "knitting", "2") }
+
+// Opens jobs at a dyer, a winder and a knitter, and sends the dyer 86,000 dry grams.
+pub fn three_jobs() -> (OpenJob, OpenJob, OpenJob) {
+  dyer = first_job("Dyers", "dyeing", "1")
+  _ = dyer.dispatch(reading(100_000, "14"))
+  (dyer, first_job("Winders", "winding", "0.5"), knitting_job())
 }
 
 // Opens a second job at the same workshop.
@@ -96,6 +106,10 @@ pub fn accepting_surplus(body: Str, is_accepted: Bool = true) -> Text {
   body.replace(`}`, ",\"accept_surplus\":{is_accepted}\}")
 }
 
+pub fn handing_to(body: Str, job_id: Int?) -> Text {
+  body.replace(`}`, ",\"to_job_id\":{json.encode(job_id)}\}")
+}
+
 pub fn OpenJob.show(self) -> Reply { @workshop.client.get("/jobs/{@id}") }
 
 pub fn OpenJob.dispatch(self, body: Str) -> Reply { @clerk.post("/jobs/{@id}/dispatches", body) }
@@ -109,6 +123,10 @@ pub fn OpenJob.report(self, kind: Str) -> Reply {
 // The workshop reports something, and the clerk weighs it.
 pub fn OpenJob.bring_back(self, kind: Str, body: Str) -> Reply {
   @clerk.post("/reports/{@report(kind).int_at("id")}/weigh", body)
+}
+
+pub fn OpenJob.hand_to(self, next: OpenJob, body: Str, kind: Str = "processed_yarn") -> Reply {
+  @bring_back(kind, handing_to(body, next.id))
 }
 
 pub fn OpenJob.close(self) -> Reply { @clerk.post("/jobs/{@id}/close", "") }

@@ -9,6 +9,7 @@ import server/row
 import server/verbs { Verbs }
 import ./access { Clerk }
 import ./book { Book, Entry, EntryView }
+import ./hand_overs { LinkedEntry }
 import ./jobs { Job }
 import ./reports { Report }
 import ./weighing { Grams, Kind, Moisture }
@@ -27,20 +28,42 @@ data Reading is Json {
 
 fn weigh_dispatch(clerk: Clerk, edit tx: Tx, id: Int, reading: Reading) -> Created<EntryView> {
   job = jobs.find_open(edit tx, clerk.user, id)
-  Created(add_entry(edit tx, clerk, job, none, reading).view())
+  day = jobs.booking_day(edit tx, clerk, job)
+  Created(add_entry(edit tx, clerk, job, none, reading, day).view())
 }
 
-data ReturnReading is Json { reading: Flat<Reading>, accept_surplus: Bool = false }
+data ReturnReading is Json {
+  reading: Flat<Reading>,
+  accept_surplus: Bool = false,
+  to_job_id: Int? = none,
+}
 
-fn weigh_return(clerk: Clerk, edit tx: Tx, id: Int, new: ReturnReading) -> Created<EntryView> {
+fn weigh_return(clerk: Clerk, edit tx: Tx, id: Int, new: ReturnReading) -> Created<LinkedEntry> {
   report = reports.find_pending(edit tx, clerk.user, id)
   job = jobs.find_open(edit tx, clerk.user, report.job_id)
-  earlier = jobs.load_book(edit tx, clerk.user, job)
-  entry = add_entry(edit tx, clerk, job, report, new.reading.value)
-  if not new.accept_surplus { refuse_surplus(earlier, entry) }
+  next_job = new.to_job_id.map(next_id => find_next_job(edit tx, clerk, report, next_id))
+  day = jobs.shared_booking_day(edit tx, clerk, job, next_job)
 
+  earlier = jobs.load_book(edit tx, clerk.user, job)
+  returned = add_entry(edit tx, clerk, job, report, new.reading.value, day)
+  if not new.accept_surplus { refuse_surplus(earlier, returned) }
   tx.save(access.reports_to_decide(clerk), report, Report { ..report, status: :weighed })
-  Created(entry.view())
+
+  next = next_job else return Created(LinkedEntry.of(returned, none))
+  dispatched = add_entry(edit tx, clerk, next, none, new.reading.value, day)
+  hand_overs.record(edit tx, clerk, returned, dispatched)
+  Created(LinkedEntry.of(returned, dispatched))
+}
+
+// Returns the job that the report's yarn is to be handed to.
+fn find_next_job(edit tx: Tx, clerk: Clerk, report: Report, id: Int) -> Job {
+  error.check(id != report.job_id, "to_job_id can't be the report's own job")
+  next = jobs.find_open(edit tx, clerk.user, id)
+  if report.kind is not :processed_yarn | :leftover_yarn {
+    fail error.conflict("only yarn can be handed to another job", code: "not_yarn")
+  }
+
+  next
 }
 
 // More than the workshop holds is usually a slip, or another job's yarn, and would hide a real
@@ -55,9 +78,15 @@ fn refuse_surplus(earlier: Book, entry: Entry) {
 }
 
 // An entry with no report is a dispatch.
-fn add_entry(edit tx: Tx, clerk: Clerk, job: Job, report: Report?, reading: Reading) -> Entry {
+fn add_entry(
+  edit tx: Tx,
+  clerk: Clerk,
+  job: Job,
+  report: Report?,
+  reading: Reading,
+  today: Date,
+) -> Entry {
   kind = report?.kind else Kind.dispatch
-  today = jobs.booking_day(edit tx, clerk, job)
   weighed_on = reading.weighed_on else today
   error.check(weighed_on <= today, "weighed_on can't be in the future")
   error.check(

@@ -1,0 +1,32 @@
+// A hand-over is one reading that's booked twice: as a return on one job, and as a dispatch on the
+// next. Those halves are ordinary weighings, and only the mill's own people see what ties them.
+import format { Flat }
+import json { Json }
+import sql { Row }
+import server/db { Tx }
+import ./access { Clerk }
+import ./book { Entry, EntryView }
+
+data HandOver is Row { return_id: Int, dispatch_id: Int, from_job_id: Int, to_job_id: Int }
+
+pub data Half is Json { job_id: Int, weighing_id: Int }
+
+// A weighing, with its other half if it has one and the caller may see that.
+pub data LinkedEntry { entry: Flat<EntryView>, hand_over: Half? }
+pub LinkedEntry is Json
+
+pub fn LinkedEntry.of(entry: Entry, other_half: Entry?) -> LinkedEntry {
+  LinkedEntry {
+    entry: Flat(entry.view()),
+    hand_over: other_half.map(other => Half { job_id: other.job_id, weighing_id: other.id }),
+  }
+}
+
+pub fn record(edit tx: Tx, clerk: Clerk, returned: Entry, dispatched: Entry) {
+  tx.insert(access.hand_overs(clerk), HandOver {
+    return_id: returned.id,
+    dispatch_id: dispatched.id,
+    from_job_id: returned.job_id,
+    to_job_id: dispatched.job_id,
+  })
+}

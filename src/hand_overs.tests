@@ -1,0 +1,163 @@
+import keys
+import server/scenarios { Reply, day, move_clock }
+import ./mill { admin, handing_to, reading, with_server }
+
+with scenarios
+with Keys, keys.KeyChecks = mill.fake_keys()
+
+fn conflict(reply: Reply) -> Text {
+  expect reply.status() == 409
+  reply.text_at("code")
+}
+
+// ## Handing over
+
+test "one reading is booked as a return and as a dispatch, and each is rounded as usual" {
+  with_server(() => {
+    (dyer, winder, _) = mill.three_jobs()
+    back =
+      dyer.hand_to(winder, `{"gross_grams":102001,"packaging_grams":500,"moisture_percent":16}`)
+    expect back.status() == 201 and back.int_at("id") == 2 and back.int_at("dry_grams") == 85_261
+    expect back.json_at("hand_over") == `{"job_id":2,"weighing_id":3}`
+    expect mill.report_statuses() == ["weighed"]
+
+    page = winder.show()
+    expect page.int_at("weighings.0.id") == 3 and page.text_at("weighings.0.kind") == "dispatch"
+    expect page.int_at("weighings.0.dry_grams") == 85_260
+    expect dyer.show().int_at("balance.held") == 739 and page.int_at("balance.held") == 85_260
+  })
+}
+
+test "a null to_job_id hands nothing over" {
+  with_server(() => {
+    (dyer, _, _) = mill.three_jobs()
+    for kind in ["processed_yarn", "panels"] {
+      back = dyer.bring_back(kind, handing_to(reading(1000), none))
+      expect back.status() == 201 and not back.contains("hand_over")
+    }
+  })
+}
+
+test "only yarn is handed over, only to another open job, and a refusal books nothing" {
+  with_server(() => {
+    (dyer, winder, knitter) = mill.three_jobs()
+    _ = knitter.dispatch(reading(1000))
+    _ = knitter.close()
+    path = "/reports/{dyer.report("processed_yarn").int_at("id")}/weigh"
+    expect dyer.clerk.post(path, handing_to(reading(1000), 1)).status() == 400
+    expect dyer.clerk.post(path, handing_to(reading(1000), 99)).status() == 404
+    expect conflict(dyer.clerk.post(path, handing_to(reading(1000), 3))) == "job_closed"
+    for impossible in [reading(0), reading(1000, on: "2027-03-02")] {
+      expect dyer.clerk.post(path, handing_to(impossible, 2)).status() == 400
+    }
+
+    for kind in ["waste", "panels"] {
+      expect conflict(dyer.hand_to(winder, reading(1000), kind)) == "not_yarn"
+    }
+
+    expect mill.report_statuses() == ["pending", "pending", "pending"]
+    expect dyer.show().int_at("balance.held") == 86_000
+    expect winder.show().int_at("weighings.size") == 0
+  })
+}
+
+test "a clerk has to confirm a hand-over of more than is held" {
+  with_server(() => {
+    (dyer, winder, _) = mill.three_jobs()
+    expect conflict(dyer.hand_to(winder, reading(88_000))) == "more_than_held"
+    expect winder.show().int_at("weighings.size") == 0
+
+    confirmed = mill.accepting_surplus(handing_to(reading(88_000), 2))
+    expect dyer.clerk.post("/reports/1/weigh", confirmed).status() == 201
+    expect dyer.show().int_at("balance.surplus") == 2000
+    expect winder.show().int_at("balance.held") == 88_000
+  })
+}
+
+test "a retry doesn't hand yarn over twice, even if a reply is lost" {
+  with_server(() => {
+    (dyer, winder, _) = mill.three_jobs()
+    _ = dyer.report("leftover_yarn")
+    (retrying, body) =
+      (dyer.clerk.with_header("idempotency-key", "k"), handing_to(reading(1000), 2))
+    _ = simulate(only: [:lost_reply], () => retrying.post("/reports/1/weigh", body))
+    expect retrying.post("/reports/1/weigh", body).int_at("hand_over.job_id") == 2
+    expect dyer.show().int_at("balance.returned") == 1000
+    expect winder.show().int_at("balance.sent") == 1000
+  })
+}
+
+test "both halves are booked after a final statement, whichever workshop's it is" {
+  with_server(() => {
+    move_clock(day * 9)
+    (dyer, winder, _) = mill.three_jobs()
+    move_clock(day * 15)
+    expect winder.dispatch(reading(1000)).text_at("booked_on") == "2027-03-25"
+    move_clock(day * 7)
+    expect [winder, dyer][each(0, 1)].statement("2027-03").json_at("is_final") == "true"
+    move_clock(day * -1)
+
+    _ = dyer.hand_to(winder, reading(80_000, on: "2027-03-20"))
+    for page in [dyer.show(), winder.show()] {
+      expect page.text_at("weighings.1.weighed_on") == "2027-03-20"
+      expect page.text_at("weighings.1.booked_on") == "2027-04-01"
+    }
+
+    expect winder.show().int_at("dispatches.0.weighing_id") == 4
+    expect dyer.statement("2027-03").int_at("dry_grams.closing_held") == 86_000
+    expect winder.statement("2027-03").int_at("dry_grams.closing_held") == 1000
+  })
+}
+
+test "the database only ties a return of yarn to another job's dispatch of the same reading" {
+  with_server(() => {
+    (dyer, winder, _) = mill.three_jobs()
+    same = reading(1000, on: "2027-03-01")
+    (yarn, sent) =
+      (dyer.bring_back("processed_yarn", same).int_at("id"), winder.dispatch(same).int_at("id"))
+    expect (yarn, sent) == (2, 3)
+
+    // Each of these would be half of a hand-over, but for one thing.
+    _ = dyer.bring_back("waste", same)
+    _ = winder.bring_back("processed_yarn", same)
+    _ = winder.dispatch(reading(1001))
+    _ = winder.dispatch(`{"gross_grams":1400,"packaging_grams":0,"moisture_percent":0}`)
+    _ = winder.dispatch(reading(1000, "1"))
+    _ = winder.dispatch(reading(1000, on: "2027-02-28"))
+    _ = dyer.dispatch(same)
+    move_clock(day)
+    expect winder.dispatch(same).int_at("id") == 11
+
+    tie: Sql = "insert into hand_over (return_id, dispatch_id, from_job_id, to_job_id) values"
+    mismatches: List<Sql> = [
+      "(4, 3, 1, 2)",   // waste
+      "(2, 5, 1, 2)",   // two returns
+      "(2, 6, 1, 2)",   // gross_grams
+      "(2, 7, 1, 2)",   // packaging_grams
+      "(2, 8, 1, 2)",   // moisture_percent
+      "(2, 9, 1, 2)",   // weighed_on
+      "(2, 11, 1, 2)",  // booked_on
+      "(2, 3, 3, 2)",   // from_job_id
+      "(2, 3, 1, 3)",   // to_job_id
+    ]
+    for ids in mismatches { expect mill.database_refuses("{tie} {ids}", "halves_agree") }
+    expect mill.database_refuses("{tie} (2, 10, 1, 1)", "handed_to_another_job")
+  })
+}
+
+test "the database won't void half of a hand-over, or untie the halves" {
+  with_server(() => {
+    (dyer, winder, _) = mill.three_jobs()
+    _ = dyer.hand_to(winder, reading(1000))
+    voids: List<Sql> = ["booked_on where id = 2", "booked_on where id = 3", "booked_on + id::int"]
+    for when in voids {
+      expect mill.database_refuses(
+        "update weighing set voided_by = 1, voided_on = {when}",
+        "halves_agree",
+      )
+    }
+
+    expect mill.database_refuses("update hand_over set to_job_id = 2", "hand_over_is_final")
+    expect mill.database_refuses("delete from hand_over", "hand_over_is_kept")
+  })
+}
