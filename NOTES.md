@@ -39,7 +39,7 @@ None.
 - The first `GET` of a finished month's statement, whoever sends it, saves that it's final, along with that workshop's earlier months. That goes by the server's clock, and can't be undone. The route has no `HEAD`.
 - If the server's date is on or before a final statement, that workshop's entries are dated the first day after it.
 - If the clock goes back, nothing is dated before its job's last weighing, void, closing or reopening. It takes that later date. A weighing that was voided on its own day holds back only a closing.
-- A weighing can be voided while its job is open, and a hand-over while both of its jobs are. Voiding a return makes its report pending again.
+- A weighing can be voided while its job is open, and a hand-over while both of its jobs are. Otherwise the answer is `job_closed`, even if it's already voided. Voiding a return makes its report pending again.
 - Reopening a job turns its loss back into yarn held, and credits its charge. A correction is on the statement of the month when it's made, so a figure there may be negative.
 - Jobs, reports and weighings are numbered across the whole mill, so the gaps in a workshop's own ids tell how many the others have, though not whose or what.
 - `GET /healthz` says that the server is up, even if the database isn't.

@@ -1,11 +1,13 @@
 // A mistake is undone by marking it with the day when that's done, so the record of earlier days
 // stays as it was.
 import error
+import time { Date }
 import server/db { Tx }
 import server/http
 import server/verbs { Verbs }
 import ./access { Clerk, Manager }
-import ./book { Closing, Entry, EntryView }
+import ./book { Closing, Entry }
+import ./hand_overs { LinkedEntry }
 import ./jobs
 
 pub fn add_routes(edit router: http.Router<access.Bearer>) {
@@ -13,14 +15,24 @@ pub fn add_routes(edit router: http.Router<access.Bearer>) {
   router.change("POST /jobs/:id/reopen", reopen_job)
 }
 
-fn void_weighing(clerk: Clerk, edit tx: Tx, id: Int) -> EntryView {
+// Voiding either half of a hand-over voids both.
+fn void_weighing(clerk: Clerk, edit tx: Tx, id: Int) -> LinkedEntry {
   entry = error.found(tx.find<Entry>(access.visible_weighings(clerk.user), id))
   job = jobs.find_open(edit tx, clerk.user, entry.job_id)
+  other_half = hand_overs.find_other_half(edit tx, clerk, entry)
+  other_job = other_half.map(other => jobs.find_open(edit tx, clerk.user, other.job_id))
   if entry.voided_on is not none {
     fail error.conflict("that weighing has already been voided", code: "already_voided")
   }
 
-  day = jobs.booking_day(edit tx, clerk, job)
+  day = jobs.shared_booking_day(edit tx, clerk, job, other_job)
+  LinkedEntry.of(
+    void_entry(edit tx, clerk, entry, day),
+    other_half.map(other => void_entry(edit tx, clerk, other, day)),
+  )
+}
+
+fn void_entry(edit tx: Tx, clerk: Clerk, entry: Entry, day: Date) -> Entry {
   voided = Entry { ..entry, voided_on: day, voided_by: clerk.user.account_id }
   tx.save(access.weighings_to_book(clerk), entry, voided)
 
@@ -31,7 +43,7 @@ fn void_weighing(clerk: Clerk, edit tx: Tx, id: Int) -> EntryView {
     )
   }
 
-  voided.view()
+  voided
 }
 
 // The lost grams are held again, and the charge is credited.

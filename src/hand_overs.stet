@@ -4,6 +4,7 @@ import format { Flat }
 import json { Json }
 import sql { Row }
 import server/db { Tx }
+import server/row
 import ./access { Clerk }
 import ./book { Entry, EntryView }
 
@@ -29,4 +30,13 @@ pub fn record(edit tx: Tx, clerk: Clerk, returned: Entry, dispatched: Entry) {
     from_job_id: returned.job_id,
     to_job_id: dispatched.job_id,
   })
+}
+
+pub fn find_other_half(edit tx: Tx, clerk: Clerk, entry: Entry) -> Entry? {
+  found = try tx.one<HandOver>(
+    "select * from {access.hand_overs(clerk)} where {entry.id} in (return_id, dispatch_id)"
+  )
+
+  id = if found.return_id == entry.id { found.dispatch_id } else { found.return_id }
+  row.required(tx.find<Entry>(access.visible_weighings(clerk.user), id))
 }

@@ -109,6 +109,104 @@ test "both halves are booked after a final statement, whichever workshop's it is
   })
 }
 
+// ## Correcting one
+
+test "voiding either half voids both, and the report can then go anywhere or be rejected" {
+  with_server(() => {
+    (dyer, winder, knitter) = mill.three_jobs()
+    _ = dyer.hand_to(winder, reading(1000))
+    (named, other) = each((2, 3), (3, 2))
+    voided = dyer.void(named)
+    expect voided.int_at("id") == named and voided.text_at("voided_on") == "2027-03-01"
+    expect voided.int_at("hand_over.weighing_id") == other
+    for id in [named, other] { expect conflict(dyer.void(id)) == "already_voided" }
+    expect mill.report_statuses() == ["pending"]
+
+    (action, body, held) = each(
+      ("weigh", handing_to(reading(900), 3), [85_100, 0, 900]),
+      ("weigh", reading(900), [85_100, 0, 0]),
+      ("reject", copy `{"reason":"a slip"}`, [86_000, 0, 0]),
+    )
+    expect dyer.clerk.post("/reports/1/{action}", body).status()
+      == if action == "weigh" { 201 } else { 200 }
+    expect [dyer, winder, knitter].map(job => job.show().int_at("balance.held")) == held
+  })
+}
+
+test "neither half is voided while either job is closed" {
+  with_server(() => {
+    (dyer, winder, _) = mill.three_jobs()
+    _ = dyer.hand_to(winder, reading(1000))
+    expect [dyer, winder][each(0, 1)].close().status() == 200
+    for id in [2, 3] { expect conflict(dyer.void(id)) == "job_closed" }
+    for job in [dyer, winder] { expect not job.show().contains("voided_on") }
+    expect mill.report_statuses() == ["weighed"]
+  })
+}
+
+test "a corrected moisture reaches both jobs, so a knitter who lost nothing pays nothing" {
+  with_server(() => {
+    (dyer, _, knitter) = mill.three_jobs()
+    _ = dyer.hand_to(knitter, reading(95_000, "10"))
+    _ = dyer.close()
+    _ = knitter.bring_back("panels", reading(95_000, "16"))
+    expect conflict(knitter.void(3)) == "job_closed"
+
+    _ = admin().post("/jobs/1/reopen", "")
+    expect knitter.void(3).status() == 200
+    expect dyer.show().int_at("balance.held") == 86_000
+    expect knitter.show().int_at("balance.sent") == 0
+    expect knitter.show().int_at("balance.surplus") == 79_800
+    expect conflict(dyer.void(2)) == "already_voided"
+    expect conflict(dyer.close_rejecting(admin())) == "reports_pending"
+
+    expect dyer.clerk.post("/reports/1/weigh", handing_to(reading(95_000, "16"), 3)).status() == 201
+    expect dyer.close().json_at("charge") == "801.00"
+    expect knitter.close().json_at("charge") == "0.00"
+  })
+}
+
+test "a hand-over's void is on both workshops' statements for the month when it's made" {
+  with_server(() => {
+    (dyer, winder, _) = mill.three_jobs()
+    _ = dyer.hand_to(winder, reading(80_000))
+    move_clock(day * 31)
+    march = [dyer, winder].map(job => job.statement("2027-03"))
+    _ = dyer.void(2)
+
+    for at, job in [dyer, winder] { expect job.statement("2027-03").body == march[at].body }
+    expect march[0].int_at("dry_grams.returned") == 80_000
+    expect march[1].int_at("dry_grams.sent") == 80_000
+    expect march.map(one => one.int_at("dry_grams.closing_held")) == [6000, 80_000]
+
+    april = [dyer, winder].map(job => job.statement("2027-04"))
+    expect april[0].int_at("dry_grams.returned") == -80_000
+    expect april[1].int_at("dry_grams.sent") == -80_000
+    expect april.map(one => one.int_at("dry_grams.closing_held")) == [86_000, 0]
+  })
+}
+
+test "a void or a hand-over follows the last weighing of either job, if the clock has gone back" {
+  with_server(() => {
+    (dyer, winder, knitter) = mill.three_jobs()
+    _ = dyer.hand_to(winder, reading(1000))
+    move_clock(day * 31)
+    _ = [dyer, winder][each(0, 1)].dispatch(reading(10))
+    move_clock(day * -31)
+
+    _ = dyer.void(each(2, 3))
+    expect dyer.show().text_at("weighings.1.voided_on") == "2027-04-01"
+    expect winder.show().text_at("weighings.0.voided_on") == "2027-04-01"
+
+    _ = dyer.hand_to(knitter, reading(1000))
+    for name in ["weighed_on", "booked_on"] {
+      expect knitter.show().text_at("weighings.0.{name}") == "2027-04-01"
+    }
+  })
+}
+
+// ## The database's rules
+
 test "the database only ties a return of yarn to another job's dispatch of the same reading" {
   with_server(() => {
     (dyer, winder, _) = mill.three_jobs()

@@ -129,6 +129,10 @@ pub fn OpenJob.hand_to(self, next: OpenJob, body: Str, kind: Str = "processed_ya
   @bring_back(kind, handing_to(body, next.id))
 }
 
+pub fn OpenJob.void(self, weighing_id: Int) -> Reply {
+  @clerk.post("/weighings/{weighing_id}/void", "")
+}
+
 pub fn OpenJob.close(self) -> Reply { @clerk.post("/jobs/{@id}/close", "") }
 
 pub fn OpenJob.close_rejecting(self, by: TestClient, reason: Str = "nothing arrived") -> Reply {
