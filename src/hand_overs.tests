@@ -1,5 +1,6 @@
 import keys
 import server/scenarios { Reply, day, move_clock }
+import server/test_db
 import ./mill { admin, handing_to, reading, with_server }
 
 with scenarios
@@ -58,6 +59,20 @@ test "only yarn is handed over, only to another open job, and a refusal books no
     expect mill.report_statuses() == ["pending", "pending", "pending"]
     expect dyer.show().int_at("balance.held") == 86_000
     expect winder.show().int_at("weighings.size") == 0
+  })
+}
+
+test "a workshop can't weigh its own report, or hand its yarn over" {
+  with_server(() => {
+    (dyer, _, _) = mill.three_jobs()
+    _ = dyer.report("processed_yarn")
+    weighings = test_db.rows("select * from weighing")
+    for body in [reading(1000), handing_to(reading(1000), 2), handing_to(reading(1000), 99)] {
+      expect dyer.workshop.client.post("/reports/1/weigh", body).status() == 403
+    }
+
+    expect test_db.rows("select * from weighing") == weighings
+    expect test_db.rows("select * from closing").is_empty()
   })
 }
 

@@ -11,11 +11,13 @@ with scenarios
 with Keys, keys.KeyChecks = mill.fake_keys()
 
 fn set_up_workshop(name: Str) -> Customer {
-  job = mill.knitting_job(name)
+  first = mill.knitting_job(name)
+  job = first.another()
+  _ = first.dispatch(reading(5000, "15"))
+  _ = first.hand_to(job, reading(500), "leftover_yarn")
   _ = job.dispatch(reading(5000, "15"))
   _ = job.bring_back("panels", mill.accepting_surplus(reading(1000, "10")))
   _ = job.bring_back("waste", mill.accepting_surplus(reading(10), false))
-  _ = job.hand_to(job.another(), reading(500), "leftover_yarn")
   _ = job.close()
   _ = admin().post("/jobs/{job.id}/reopen", "")
   _ = job.report("waste")
