@@ -5,7 +5,7 @@ import json { Json }
 import sql { Row }
 import server/db { Tx }
 import server/row
-import ./access { Clerk }
+import ./access { Clerk, User }
 import ./book { Entry, EntryView }
 
 data HandOver is Row { return_id: Int, dispatch_id: Int, from_job_id: Int, to_job_id: Int }
@@ -39,4 +39,26 @@ pub fn find_other_half(edit tx: Tx, clerk: Clerk, entry: Entry) -> Entry? {
 
   id = if found.return_id == entry.id { found.dispatch_id } else { found.return_id }
   row.required(tx.find<Entry>(access.visible_weighings(clerk.user), id))
+}
+
+// Maps the id of each half of these jobs' hand-overs to its other half, even if they're voided.
+pub fn other_halves(edit tx: Tx, clerk: Clerk, job_ids: [Int]) -> Map<Int, Half> {
+  found = tx.all<HandOver>("""
+    select * from {access.hand_overs(clerk)}
+    where from_job_id = any({job_ids}) or to_job_id = any({job_ids})
+    """)
+
+  var halves = Map<Int, Half>()
+  for one in found {
+    halves[one.return_id] = Half { job_id: one.to_job_id, weighing_id: one.dispatch_id }
+    halves[one.dispatch_id] = Half { job_id: one.from_job_id, weighing_id: one.return_id }
+  }
+
+  halves
+}
+
+// Returns a job's entries as this user may see them.
+pub fn link_entries(edit tx: Tx, user: User, job_id: Int, entries: [Entry]) -> List<LinkedEntry> {
+  halves = user.as_clerk().map(clerk => other_halves(edit tx, clerk, [job_id])) else Map()
+  entries.map(entry => LinkedEntry { entry: Flat(entry.view()), hand_over: halves.get(entry.id) })
 }

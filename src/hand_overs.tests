@@ -220,6 +220,42 @@ test "a void or a hand-over follows the last weighing of either job, if the cloc
   })
 }
 
+// ## Who sees one
+
+test "the mill's own people see each half's other on a job's page, even once it's voided" {
+  with_server(() => {
+    (dyer, winder, _) = mill.three_jobs()
+    _ = dyer.hand_to(winder, reading(1000))
+    if each(false, true) { _ = dyer.void(2) }
+
+    for reader in [dyer.clerk, mill.manager(), admin()] {
+      (from, to) = (reader.get("/jobs/1"), reader.get("/jobs/2"))
+      expect from.json_at("weighings.1.hand_over") == `{"job_id":2,"weighing_id":3}`
+      expect to.json_at("weighings.0.hand_over") == `{"job_id":1,"weighing_id":2}`
+      expect not from.json_at("weighings.0").contains("hand_over")
+    }
+
+    expect not dyer.void(1).contains("hand_over")
+  })
+}
+
+test "a workshop never sees a hand-over, even between its own jobs, and no statement has one" {
+  with_server(() => {
+    (dyer, winder, _) = mill.three_jobs()
+    next = [winder, dyer.another()][each(0, 1)]
+    expect dyer.hand_to(next, reading(1000)).status() == 201
+    if each(false, true) { _ = dyer.void(2) }
+
+    for job in [dyer, next] {
+      statement = job.statement("2027-03")
+      expect not job.show().contains("hand_over") and not statement.contains("hand_over")
+      expect job.clerk.get("/workshops/{job.workshop.id}/statements/2027-03").body == statement.body
+    }
+
+    expect not next.show().contains("report_id")
+  })
+}
+
 // ## The database's rules
 
 test "the database only ties a return of yarn to another job's dispatch of the same reading" {

@@ -11,9 +11,10 @@ import server/row_ids { Id }
 import server/verbs { Verbs }
 import ./access { Clerk, Jobs, User }
 import ./balance { Balance }
-import ./book { Book, Closing, DispatchView, Entry, EntryView }
+import ./book { Book, Closing, DispatchView, Entry }
 import ./bookings { Bookings }
 import ./calendar
+import ./hand_overs { LinkedEntry }
 import ./inputs { Name, Paging }
 import ./processes { Process }
 import ./settlement { Price, Settlement, Terms }
@@ -138,7 +139,7 @@ data JobDetail is Json {
   balance: Balance,
   if_closed_now: Settlement?,
   dispatches: List<DispatchView>,
-  weighings: List<EntryView>,
+  weighings: List<LinkedEntry>,
   closings: List<Closing>,
 }
 
@@ -151,7 +152,7 @@ fn show_job(user: User, edit tx: Tx, id: Int) -> JobDetail {
     balance: booked.balance(),
     if_closed_now: if booked.is_closed() { none } else { booked.settle(job.terms) },
     dispatches: booked.dispatches(),
-    weighings: booked.entries.map(entry => entry.view()),
+    weighings: hand_overs.link_entries(edit tx, user, id, booked.entries),
     closings: booked.closings,
   }
 }

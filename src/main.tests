@@ -106,6 +106,27 @@ test "a workshop can't tell what another has reported" {
   })
 }
 
+test "a workshop can't tell which job its yarn came from or went to" {
+  set_time_limit(5m)
+  two_worlds.run(with_server, worlds => {
+    (dyer, winder, knitter) = mill.three_jobs()
+    _ = knitter.dispatch(reading(5000))
+    _ = worlds.secretly_either(
+      owner: dyer.workshop.client,
+      outsiders: [winder.workshop.client],
+      () => pass_through(dyer, winder, knitter),
+      () => pass_through(knitter, winder, dyer),
+    )
+    worlds.also_get(["/workshops/2/statements/2027-03"])
+  })
+}
+
+// One clerk weighs both, since a workshop does see who booked its weighings.
+fn pass_through(from: mill.OpenJob, through: mill.OpenJob, to: mill.OpenJob) -> Reply {
+  _ = (mill.OpenJob { ..from, clerk: through.clerk }).hand_to(through, reading(1000))
+  through.hand_to(to, reading(900))
+}
+
 // Each seed takes some ten seconds, so this has three. All 128 passed when it was written.
 test "no request breaks one of the database's rules, or gets a 500" {
   set_time_limit(5m)
