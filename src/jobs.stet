@@ -99,7 +99,11 @@ pub fn load_bookings(edit tx: Tx, user: User, wanted: [Job]) -> Bookings {
   Bookings { entries, closings }
 }
 
-type Status = open | closed
+pub type Status = open | closed
+
+pub fn Status.of(booked: Book) -> Status {
+  if booked.is_closed() { :closed } else { :open }
+}
 
 data Filter is http.Query { workshop_id: Int? = none, status: Status? = none }
 
@@ -148,7 +152,7 @@ fn show_job(user: User, edit tx: Tx, id: Int) -> JobDetail {
   booked = load_book(edit tx, user, job)
   JobDetail {
     job: Flat(job),
-    status: if booked.is_closed() { :closed } else { :open },
+    status: Status.of(booked),
     balance: booked.balance(),
     if_closed_now: if booked.is_closed() { none } else { booked.settle(job.terms) },
     dispatches: booked.dispatches(),

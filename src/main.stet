@@ -11,6 +11,7 @@ import server/http
 import ./access
 import ./calendar
 import ./database
+import ./trails
 import ./statements
 import ./corrections
 import ./closings
@@ -31,6 +32,7 @@ fn add_routes(edit router: http.Router<access.Bearer>) {
   closings.add_routes(edit router)
   corrections.add_routes(edit router)
   statements.add_routes(edit router)
+  trails.add_routes(edit router)
   router.health("/healthz", () => true)
 }
 

@@ -42,6 +42,7 @@ fn set_up_workshop(name: Str) -> Customer {
       "POST /jobs/:id/dispatches",
       "POST /jobs/:id/close",
       "POST /jobs/:id/reopen",
+      "GET /jobs/:id/trail",
       "/reports/:id/*",
       "/weighings/*",
     ],

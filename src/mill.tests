@@ -112,6 +112,8 @@ pub fn handing_to(body: Str, job_id: Int?) -> Text {
 
 pub fn OpenJob.show(self) -> Reply { @workshop.client.get("/jobs/{@id}") }
 
+pub fn OpenJob.trail(self) -> Reply { @clerk.get("/jobs/{@id}/trail") }
+
 pub fn OpenJob.dispatch(self, body: Str) -> Reply { @clerk.post("/jobs/{@id}/dispatches", body) }
 
 pub fn OpenJob.report(self, kind: Str) -> Reply {
