@@ -342,20 +342,40 @@ pub Migrations is db.Schema {
     ),
     db_rules.on_update("hand_over_is_final", "hand_over", "false"),
     db_rules.on_delete("hand_over_is_kept", "hand_over", "false"),
-    db_rules.always(
-      "halves_agree",
-      "hand_over",
+
+    // These run at the commit, once both halves are written. As a rule of db_rules, this too would
+    // have all of the mill's bookings take turns.
+    db.step(
+      "keep_halves_together",
       """
-        exists (
-          select 1 from weighing back, weighing sent
-          where back.id = hand_over.return_id and sent.id = hand_over.dispatch_id
-            and back.job_id = hand_over.from_job_id and sent.job_id = hand_over.to_job_id
-            and back.kind in ('processed_yarn', 'leftover_yarn') and sent.kind = 'dispatch'
-            and (back.gross_grams, back.packaging_grams, back.moisture_percent,
-                 back.weighed_on, back.booked_on, back.voided_on)
-              is not distinct from
-                (sent.gross_grams, sent.packaging_grams, sent.moisture_percent,
-                 sent.weighed_on, sent.booked_on, sent.voided_on))
+        create function halves_agree(tie hand_over) returns boolean language sql stable as $$
+          select exists (
+            select 1 from weighing back, weighing sent
+            where back.id = tie.return_id and sent.id = tie.dispatch_id
+              and back.job_id = tie.from_job_id and sent.job_id = tie.to_job_id
+              and back.kind in ('processed_yarn', 'leftover_yarn') and sent.kind = 'dispatch'
+              and (back.gross_grams, back.packaging_grams, back.moisture_percent,
+                   back.weighed_on, back.booked_on, back.voided_on)
+                is not distinct from
+                  (sent.gross_grams, sent.packaging_grams, sent.moisture_percent,
+                   sent.weighed_on, sent.booked_on, sent.voided_on))
+        $$;
+        create function check_halves() returns trigger language plpgsql as $$
+        declare
+          half_id bigint := to_jsonb(new) ->> tg_argv[0];
+        begin
+          if not (
+            select bool_and(halves_agree(hand_over)) from hand_over
+            where half_id in (return_id, dispatch_id))
+          then
+            raise check_violation using constraint = tg_name;
+          end if;
+          return null;
+        end $$;
+        create constraint trigger halves_agree after insert on hand_over initially deferred
+          for each row execute function check_halves('return_id');
+        create constraint trigger halves_agree after update on weighing initially deferred
+          for each row execute function check_halves('id')
         """,
     ),
   ]

@@ -23,8 +23,11 @@ import ./workshops { Workshop }
 pub fn add_routes(edit router: http.Router<access.Bearer>) {
   router.query("GET /jobs", list_jobs)
   router.change("POST /jobs", open_job)
-  router.query("GET /jobs/:id", show_job)
+  router.with(long_read, group => group.query("GET /jobs/:id", show_job))
 }
+
+// A job with 100,000 hand-overs takes more than the usual 250 ms at a stretch.
+pub const long_read = http.Options { cpu: 1s }
 
 pub data Job { id: Id<Jobs>, workshop_id: Int, process: Process, yarn: Text, terms: Terms }
 pub Job is Json

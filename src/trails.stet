@@ -9,7 +9,7 @@ import ./jobs { Job }
 import ./trail { Leg, Trail }
 
 pub fn add_routes(edit router: http.Router<access.Bearer>) {
-  router.query("GET /jobs/:id/trail", show_trail)
+  router.with(jobs.long_read, group => group.query("GET /jobs/:id/trail", show_trail))
 }
 
 // All of a long trail's weighings may not fit in a request's memory at once.

@@ -2,6 +2,7 @@
 """Runs a long job through the built server, with each number at its limit and four clerks at once.
 
 Then closes a job over all the reports that it can have, and dismisses a manager who made many tokens.
+Last, hands yarn along a trail of 1,000 jobs, and cuts that in two.
 """
 import json
 import os
@@ -17,6 +18,7 @@ MAX_GRAMS = MAX_PRICE = 10_000_000
 MAX_PENDING = 500
 DISPATCHES = 1500
 TOKENS = 300
+TRAIL_JOBS = 1000
 
 
 def send(method, path, body=None, token=TOKEN):
@@ -111,6 +113,31 @@ def dismiss_manager():
         call("GET", "/jobs", None, 401, token)
 
 
+def follow_long_trail():
+    job = {"workshop_id": 1, "process": "knitting", "yarn": "羊" * 200, "price_per_dry_kg": MAX_PRICE}
+    ids = [call("POST", "/jobs", job, 201)["id"] for _ in range(TRAIL_JOBS)]
+
+    # This isn't a whole number of dry grams, so each hand-over's halves differ by one.
+    reading = {"gross_grams": MAX_GRAMS, "packaging_grams": 1, "moisture_percent": 16}
+    sent = call("POST", f"/jobs/{ids[0]}/dispatches", reading, 201)["dry_grams"]
+    returns = []
+    for id, next_id in zip(ids, ids[1:]):
+        report = call("POST", f"/jobs/{id}/reports", {"kind": "processed_yarn"}, 201)
+        returns.append(call("POST", f"/reports/{report['id']}/weigh", {**reading, "to_job_id": next_id}, 201))
+
+    trail = call("GET", f"/jobs/{ids[0]}/trail")
+    assert call("GET", f"/jobs/{ids[-1]}/trail") == trail
+    assert [leg["id"] for leg in trail["jobs"]] == ids
+    assert trail["dry_grams"] == dict(
+        from_mill=sent, surplus=len(returns), to_mill=0, waste=0, held=sent, lost=0, rounding=len(returns)
+    )
+
+    middle = TRAIL_JOBS // 2
+    call("POST", f"/weighings/{returns[middle - 1]['id']}/void")
+    for part in ids[:middle], ids[middle:]:
+        assert [leg["id"] for leg in call("GET", f"/jobs/{part[-1]}/trail")["jobs"]] == part
+
+
 with open("server.log", "w") as log:
     server = subprocess.Popen([os.environ["PROGRAM"]], env={**os.environ, "ADMIN_TOKEN": TOKEN}, stderr=log)
 try:
@@ -119,6 +146,7 @@ try:
     close_over_reports(MAX_PENDING)
     close_over_reports(1)
     dismiss_manager()
+    follow_long_trail()
 finally:
     server.terminate()
     server.wait()
