@@ -4,7 +4,7 @@ import keys
 import sql
 import tasks
 import server/db
-import server/scenarios { Reply, day, move_clock, set_peer, wait }
+import server/scenarios { Reply, TestClient, day, move_clock, set_peer, wait }
 import server/test_db
 import ./mill { OpenJob, Person, admin, reading, with_server }
 
@@ -15,6 +15,27 @@ const round_trip = 10ms
 
 // More round trips than a request makes.
 const max_head_start = 16
+
+// Gives `first` a head start, in half round trips, which may be negative. Returns both statuses.
+fn overlap(
+  head_start: Int,
+  first: concurrent fn() -> Int,
+  second: concurrent fn() -> Int,
+) -> (Int, Int) {
+  set_peer("sql", :slow(round_trip))
+  statuses = tasks.all(
+    () => {
+      wait(round_trip / 2 * max(-head_start, 0))
+      first()
+    },
+    () => {
+      wait(round_trip / 2 * max(head_start, 0))
+      second()
+    },
+  )
+  set_peer("sql", :ok)
+  statuses
+}
 
 // Runs `first` and `second` together on a new job for each head start, in half round trips.
 // `second` is given what `prepare` returned. Returns each different outcome: the two statuses, and
@@ -32,18 +53,11 @@ fn race(
     _ = job.dispatch(reading(1000))
     id = prepare(job)
 
-    set_peer("sql", :slow(round_trip))
-    statuses = tasks.all(
-      () => {
-        wait(round_trip / 2 * max(-head_start, 0))
-        first(job)
-      },
-      () => {
-        wait(round_trip / 2 * max(head_start, 0))
-        second(OpenJob { ..job, clerk: second_clerk }, id)
-      },
+    statuses = overlap(
+      head_start,
+      () => first(job),
+      () => second(OpenJob { ..job, clerk: second_clerk }, id),
     )
-    set_peer("sql", :ok)
 
     shown = job.show()
     charges =
@@ -197,6 +211,116 @@ test "a workshop can't hold off a closing by filing reports without a pause" {
   })
 }
 
+// ## Hand-overs
+
+// `from` was sent 1,000 g, and has reported yarn.
+data Route { from: OpenJob, to: OpenJob, report_id: Int, clerk: TestClient }
+
+fn Route.weigh(self) -> Reply {
+  @clerk.post("/reports/{@report_id}/weigh", mill.handing_to(reading(900), @to.id))
+}
+
+fn Route.post(self, path: Str) -> Int { @clerk.post(path, "").status() }
+
+// Like `race`, on two new jobs at different workshops. Both requests are given what `prepare`
+// returned. An outcome has the grams that each job holds or has lost, and what they were charged.
+fn race_on_route(
+  prepare: fn(Route) -> Int,
+  first: concurrent fn(Route, Int) -> Int,
+  second: concurrent fn(Route, Int) -> Int,
+) -> List<Text> {
+  (dyers, knitters) = (mill.knitting_job("Dyers"), mill.knitting_job())
+  var outcomes = List<Text>()
+  for head_start in -2 * max_head_start..=2 * max_head_start {
+    (from, to) = (dyers.another(), knitters.another())
+    _ = from.dispatch(reading(1000))
+    route = Route {
+      from,
+      to,
+      report_id: from.report("processed_yarn").int_at("id"),
+      clerk: from.clerk,
+    }
+
+    id = prepare(route)
+    statuses = overlap(
+      head_start,
+      () => first(route, id),
+      () => second(Route { ..route, clerk: to.clerk }, id),
+    )
+
+    pages = [from.show(), to.show()]
+    out = pages.map(page => page.int_at("balance.held") + page.int_at("balance.lost"))
+    charges = pages
+      .filter(page => page.text_at("status") == "closed")
+      .map(page => page.json_at("closings.0.charge"))
+    outcomes.push_unique("{statuses} out {out} charged [{charges.join(" ")}]")
+  }
+
+  outcomes.sorted()
+}
+
+fn hand_over(route: Route, _: Int) -> Int { route.weigh().status() }
+
+test "a hand-over and the closing of the job that it's to" {
+  with_server(() => {
+    expect race_on_route(_ => 0, hand_over, (route, _) => route.post("/jobs/{route.to.id}/close"))
+      == ["(201, 200) out [100, 900] charged [132.30]", "(409, 200) out [1000, 0] charged [0.00]"]
+  })
+}
+
+test "a hand-over and a plain weighing of the same report" {
+  with_server(() => {
+    expect race_on_route(
+      _ => 0,
+      hand_over,
+      (route, _) => route.clerk.post("/reports/{route.report_id}/weigh", reading(800)).status(),
+    ) == ["(201, 409) out [100, 900] charged []", "(409, 201) out [200, 0] charged []"]
+  })
+}
+
+test "two hand-overs in opposite directions" {
+  with_server(() => {
+    expect race_on_route(
+      route => route.to.report("leftover_yarn").int_at("id"),
+      hand_over,
+      (route, id) => {
+        body = mill.accepting_surplus(mill.handing_to(reading(50), route.from.id))
+        route.clerk.post("/reports/{id}/weigh", body).status()
+      },
+    ) == ["(201, 201) out [150, 850] charged []"]
+  })
+}
+
+test "the void of a hand-over's return and the closing of the other job" {
+  with_server(() => {
+    expect race_on_route(
+      route => route.weigh().int_at("id"),
+      (route, id) => route.post("/weighings/{id}/void"),
+      (route, _) => route.post("/jobs/{route.to.id}/close"),
+    ) == ["(200, 200) out [1000, 0] charged [0.00]", "(409, 200) out [100, 900] charged [132.30]"]
+  })
+}
+
+test "the void of a hand-over's dispatch and the closing of the other job" {
+  with_server(() => {
+    expect race_on_route(
+      route => route.weigh().int_at("hand_over.weighing_id"),
+      (route, id) => route.post("/weighings/{id}/void"),
+      (route, _) => close_rejecting(route.from),
+    ) == ["(200, 409) out [1000, 0] charged []", "(409, 200) out [100, 900] charged [12.00]"]
+  })
+}
+
+test "the voids of both halves" {
+  with_server(() => {
+    expect race_on_route(
+      route => route.weigh().int_at("id"),
+      (route, id) => route.post("/weighings/{id}/void"),
+      (route, id) => route.post("/weighings/{id + 1}/void"),
+    ) == ["(200, 409) out [1000, 0] charged []", "(409, 200) out [1000, 0] charged []"]
+  })
+}
+
 // ## A booking and the end of its month
 
 // Runs `statement` in a transaction that stays open for 300 round trips.
@@ -244,6 +368,26 @@ test "a booking that had only chosen its date goes into the next month" {
 
     expect booked.text_at("booked_on") == "2027-04-01" and march.json_at("is_final") == "true"
     expect job.statement("2027-03").body == march.body
+  })
+}
+
+test "both halves go into the next month if the second's becomes final as they're booked" {
+  with_server(() => {
+    (dyer, winder, _) = mill.three_jobs()
+    _ = dyer.report("processed_yarn")
+    set_peer("sql", :slow(round_trip))
+    (_, returned, march) = tasks.all(
+      () => hold_open("lock table weighing in exclusive mode"),
+      () => {
+        wait(round_trip * 20)
+        dyer.clerk.post("/reports/1/weigh", mill.handing_to(reading(1000), winder.id))
+      },
+      () => read_march_in_april(winder),
+    )
+
+    expect returned.text_at("booked_on") == "2027-04-01" and march.json_at("is_final") == "true"
+    expect winder.show().text_at("weighings.0.booked_on") == "2027-04-01"
+    expect winder.statement("2027-03").body == march.body
   })
 }
 
