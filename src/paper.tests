@@ -23,6 +23,7 @@ data Terms { allowance: Allowance, price: Price }
 type Action =
   | send(Parcel)
   | bring_back(Back, Parcel)
+  | hand_to(Which, Parcel)
   | void(u8)
   | close
   | reopen
@@ -37,7 +38,14 @@ type Steps = List<(Which, Action)> where it.size <= 16
 
 // ## The paper
 
-data Slip { id: Int, out: Int = 0, back: Int = 0, is_waste: Bool = false }
+// If it's half of a hand-over, `twin` has the other half's job and id.
+data Slip {
+  id: Int,
+  out: Int = 0,
+  back: Int = 0,
+  is_waste: Bool = false,
+  twin: (Which, Int)? = none,
+}
 
 // `cents` has what the job was charged in each month, less what it was credited. `history` has the
 // ids of the slips as they were after each step.
@@ -105,18 +113,50 @@ fn Paper.bring_back(edit self, kind: Back, parcel: Parcel) {
   @slips.push(Slip { id, back, is_waste: kind is :waste })
 }
 
-fn Paper.void(edit self, from_last: Int) {
-  if @slips.is_empty() { return }
-  at = @slips.size - 1 - from_last % @slips.size
-  reply = @job.clerk.post("/weighings/{@slips[at].id}/void", "")
-  expect reply.status() == if @is_open() { 200 } else { 409 }
-  if not @is_open() { return }
+fn Paper.reject(self, report_id: Int) {
+  expect @job.clerk.post("/reports/{report_id}/reject", `{"reason":"a slip"}`).status() == 200
+}
 
-  if @slips[at].back > 0 {
-    _ = @job.clerk.post("/reports/{reply.int_at("report_id")}/reject", `{"reason":"a slip"}`)
+fn hand_over(edit papers: [Paper; 3], from: Which, to: Which, parcel: Parcel) {
+  if not papers[from].is_open() { return }
+  report_id = papers[from].job.report("processed_yarn").int_at("id")
+  body = mill.accepting_surplus(reading(parcel.net, decimal(parcel.moisture)))
+  reply = admin().post("/reports/{report_id}/weigh", mill.handing_to(body, papers[to].job.id))
+  expect reply.status() == if from == to { 400 } else if papers[to].is_open() { 201 } else { 409 }
+  if reply.status() != 201 { return papers[from].reject(report_id) }
+
+  (return_id, dispatch_id) = (reply.int_at("id"), reply.int_at("hand_over.weighing_id"))
+  fiber = parcel.net * (10_000 - parcel.moisture)
+  papers[from].slips.push(Slip {
+    id: return_id,
+    back: (fiber + 9999) / 10_000,
+    twin: (to, dispatch_id),
+  })
+
+  papers[to].slips.push(Slip { id: dispatch_id, out: fiber / 10_000, twin: (from, return_id) })
+}
+
+fn void(edit papers: [Paper; 3], which: Which, from_last: Int) {
+  count = papers[which].slips.size
+  if count == 0 { return }
+  slip = papers[which].slips[count - 1 - from_last % count]
+  var halves: List<(Which, Int)> = [(which, slip.id)]
+  if slip.twin is some(twin) { halves.push(twin) }
+
+  reply = papers[which].job.void(slip.id)
+  are_open = halves.all(((job, _)) => papers[job].is_open())
+  expect reply.status() == if are_open { 200 } else { 409 }
+  if not are_open { return }
+
+  for (job, id) in halves {
+    papers[job].slips.retain(one => one.id != id)
+    page = json.parse(papers[job].job.show().body)
+    for listed in page.at("weighings").items() {
+      if listed.at("id").int() == id and listed.at("report_id").opt_int() is some(report_id) {
+        papers[job].reject(report_id)
+      }
+    }
   }
-
-  @slips.remove(at)
 }
 
 fn Paper.close(edit self) {
@@ -163,6 +203,54 @@ fn Paper.check_page(self) {
     expect page.int_at("dispatches.{at}.held") + page.int_at("dispatches.{at}.lost")
       == slip.out - cleared
   }
+}
+
+fn Paper.handed_in(self) -> Int {
+  @slips.filter(slip => slip.twin is not none).sum(slip => slip.out)
+}
+
+fn Paper.handed_on(self) -> Int {
+  @slips.filter(slip => slip.twin is not none).sum(slip => slip.back)
+}
+
+// With three jobs, none is more than two steps away.
+fn joined_to(papers: [Paper; 3], which: Which) -> List<Paper> {
+  var joined: List<Which> = [which]
+  for _ in 0..2 {
+    for slip in joined.flat_map(job => papers[job].slips) {
+      if slip.twin is some((job, _)) { joined.push_unique(job) }
+    }
+  }
+
+  joined.sorted().map(job => papers[job])
+}
+
+fn check_trail(trail: Reply, joined: [Paper]) {
+  expect trail.int_at("jobs.size") == joined.size
+  for at, paper in joined {
+    expect trail.int_at("jobs.{at}.id") == paper.job.id
+    expect trail.int_at("jobs.{at}.handed_in") == paper.handed_in()
+    expect trail.int_at("jobs.{at}.handed_on") == paper.handed_on()
+    expect cents_at(trail, "jobs.{at}.charge") == (paper.charged else 0)
+    paper.check_grams(name => trail.int_at("jobs.{at}.balance.{name}"))
+  }
+
+  expect cents_at(trail, "charge") == joined.sum(paper => paper.charged else 0)
+  for (name, grams) in [
+    ("from_mill", joined.sum(paper => paper.sent() - paper.handed_in())),
+    ("to_mill", joined.sum(paper => paper.back() - paper.waste() - paper.handed_on())),
+    ("waste", joined.sum(paper => paper.waste())),
+    ("held", joined.sum(paper => paper.held())),
+    ("lost", joined.sum(paper => paper.lost())),
+    ("surplus", joined.sum(paper => paper.surplus())),
+    ("rounding", joined.sum(paper => paper.handed_on() - paper.handed_in())),
+  ] {
+    expect trail.int_at("dry_grams.{name}") == grams
+  }
+
+  // No real fiber can hide in the rounding.
+  halves = joined.sum(paper => paper.slips.count(slip => slip.twin is not none))
+  expect 0 <= trail.int_at("dry_grams.rounding") <= halves / 2
 }
 
 // A job's lines have to follow on from one another, and add up to what's on paper.
@@ -243,7 +331,8 @@ fn play(terms: [Terms; 3], steps: [(Which, Action)]) {
       match action {
         :send(parcel) => papers[which].send(parcel)
         :bring_back(kind, parcel) => papers[which].bring_back(kind, parcel)
-        :void(from_last) => papers[which].void(from_last)
+        :hand_to(next, parcel) => hand_over(edit papers, which, next, parcel)
+        :void(from_last) => void(edit papers, which, from_last)
         :close => papers[which].close()
         :reopen => papers[which].reopen()
         :next_month => {
@@ -264,8 +353,11 @@ fn play(terms: [Terms; 3], steps: [(Which, Action)]) {
         }
       }
 
-      papers[which].check_page()
-      papers[which].history.push(papers[which].slips.map(slip => slip.id))
+      check_trail(papers[which].job.trail(), joined_to(papers, which))
+      for edit paper in papers {
+        paper.check_page()
+        paper.history.push(paper.slips.map(slip => slip.id))
+      }
     }
 
     for (which, month, body) in issued { expect papers[which].job.statement(month).body == body }
@@ -298,14 +390,29 @@ fn likely_action(edit rng: random.Rng) -> Action {
   }
 }
 
+const likely_terms = [
+  Terms { allowance: 175, price: 14_999 },
+  Terms { allowance: 0, price: 8333 },
+  Terms { allowance: 1201, price: 21_050 },
+]
+
 test "they also do through a long run of likely steps" {
   set_time_limit(5m)
   var rng = random.new(each(1, 2, 3, 4))
-  terms = [
-    Terms { allowance: 175, price: 14_999 },
-    Terms { allowance: 0, price: 8333 },
-    Terms { allowance: 1201, price: 21_050 },
-  ]
+  play(likely_terms, List.filled_by(200, _ => (Which(rng.below(3)), likely_action(edit rng))))
+}
 
-  play(terms, List.filled_by(200, _ => (Which(rng.below(3)), likely_action(edit rng))))
+test "they also do when yarn is often handed over, and that's often voided" {
+  set_time_limit(5m)
+  var rng = random.new(each(1, 2, 3, 4))
+  play(likely_terms, List.filled_by(120, _ => {
+    parcel = Parcel { net: 1 + rng.below(4000), moisture: 800 + rng.below(1000) }
+    action: Action = match rng.below(6) {
+      0 | 1 => :hand_to(Which(rng.below(3)), parcel)
+      2 => :void(u8(rng.below(3)))
+      else => likely_action(edit rng)
+    }
+
+    (Which(rng.below(3)), action)
+  }))
 }
