@@ -23,7 +23,7 @@ It listens on `HOST` and `PORT`, by default 127.0.0.1:8080. Set `HOSTS` to the n
 
 **Keep the server's clock right.** The first person to read a finished month's statement makes it final, and that can't be undone. If the clock is ten years fast just then, that workshop's later entries and charges are all dated ten years on.
 
-When you upgrade from a build that didn't record who made each token, stop all of its copies first. It won't start again on that database.
+When you upgrade from a build that didn't record who made each token, stop all of its copies first. It won't start again on that database. A build from before hand-overs does still start, but it can't show or void one.
 
 ## A first job
 
@@ -53,10 +53,11 @@ Each takes a bearer token, apart from `GET /healthz`. A workshop sees only its o
 | `POST /jobs/:id/reopen` | manager | |
 | `POST /jobs` | clerk | `workshop_id`, `process`, `yarn`, `price_per_dry_kg` |
 | `POST /jobs/:id/dispatches` | clerk | `gross_grams`, `packaging_grams`, `moisture_percent`, `weighed_on?` |
-| `POST /reports/:id/weigh` | clerk | The same, and `accept_surplus?` |
+| `POST /reports/:id/weigh` | clerk | The same, `accept_surplus?` and `to_job_id?` |
 | `POST /reports/:id/reject` | clerk | `reason` |
 | `POST /weighings/:id/void` | clerk | |
 | `POST /jobs/:id/close` | clerk | `reject_pending?`, which only a manager may give |
+| `GET /jobs/:id/trail` | clerk | |
 | `POST /jobs/:id/reports` | workshop | `kind` (`panels`, `processed_yarn`, `leftover_yarn` or `waste`), `panel_count` for panels, `reported_grams?`, `note?` |
 | `GET /workshops`, `GET /processes` | workshop | |
 | `GET /jobs` | workshop | `workshop_id?`, `status?` (`open` or `closed`) |
@@ -65,6 +66,24 @@ Each takes a bearer token, apart from `GET /healthz`. A workshop sees only its o
 | `GET /workshops/:id/statements/:month`, such as `2027-03` | workshop | |
 
 A long list has a `next`, to pass as `?after=`. A write that's repeated within a day with the same `Idempotency-Key` header is done once, apart from making a token. An error is `{"error": "…"}`, and a conflict also has a `code`. NOTES.md has the smaller rules.
+
+## Handing yarn to the next job
+
+Weigh a report of processed or leftover yarn with `to_job_id`, and the one reading is booked as that report's return and as a dispatch on the other job. That may be any other open job. The halves share `weighed_on` and `booked_on`. Each is rounded as usual, so the dispatch may be a gram less. The report's own job gets 400, an unknown one 404, and a closed one `job_closed`. Panels and waste get `not_yarn`.
+
+The reply is the return. Each half has `hand_over`, with the other's `job_id` and `weighing_id`, in replies to weighing and voiding and on a job's page. Workshops never see it, and it's on no statement.
+
+To correct a hand-over, void either half. That voids both, and the report is pending again. Both jobs have to be open.
+
+`GET /jobs/:id/trail` covers a job and all that are joined to it by hand-overs that aren't voided. It lists them in `jobs`, by id, each with its `status`, `balance`, `handed_in`, `handed_on` and the `charge` of its closing in force. The trail's own `charge` is their sum, and its `dry_grams` has:
+
+| Figure | What it is |
+|-|-|
+| `from_mill` | Dispatches that weren't handed in |
+| `to_mill` | Panels and yarn that came back and weren't handed on, with no surplus taken out |
+| `waste` | Waste, with no surplus taken out |
+| `held`, `lost`, `surplus` | The sums of the jobs' balances |
+| `rounding` | All that was handed on, less all that was handed in. Nobody pays for it |
 
 ## Closing over pending reports
 
@@ -91,8 +110,10 @@ The proofs start from the rows that a route has loaded, and end at the figures t
 - **A statement's grams.** A line's are those of the job's weighings that counted when the month ended, less those that counted when it began. The totals are the sums of the lines, and a job is only left off if all its figures are zero.
 - **Its amount due** is the charges of the closings that were booked in the month, less those of the closings that were reopened in it, each once and at its own amount. Only the workshop's own jobs count, and only their own rows.
 - **A statement depends only on its workshop's own past.** Its lines and totals are the same whatever other workshops' rows it's given, and whatever is booked, voided, closed or reopened with a later date.
+- **A trail's grams.** `from_mill` + `surplus` = `to_mill` + `waste` + `held` + `lost` + `rounding`. Each of those is as the table above says, over the listed jobs' weighings that aren't voided. Finding those jobs, and which weighings are halves, is only tested.
+- **Its charge** is the sum of its jobs'. A job's is that of its closing in force, or zero if it's open.
 - **A return that the clerk hasn't confirmed** leaves its job with a surplus of at most a gram for each weighing. Fiber that really is out, by the readings with nothing rounded, never needs confirming. That the route asks is only tested.
-- **The date chosen for a booking** is never before the clock's, is after the last final statement, and is no later than it has to be, given the dates that it has to follow.
+- **The date chosen for a booking** is never before the clock's, is after the last final statement, and is no later than it has to be, given the dates that it has to follow. That a hand-over and its void take the later of two jobs' dates is only tested.
 
 The proofs take each row's dates as given. That a job's weighings are dated in the order they were entered is only tested.
 
@@ -104,14 +125,15 @@ When a job has a surplus, what's proved is the sum of `returned` and `waste`, an
 - A closing's loss, allowance and charge are worked out again, from its own job's weighings and terms. A job never changes its workshop or its terms.
 - A job has one closing in force at most, and can't close while a report is pending. A report counts once.
 - A closed job's weighings can't be added to or voided, and no weighing or closing is deleted, or has its job, figures or dates rewritten.
+- A hand-over ties a return of yarn to another job's dispatch, with the same reading and dates. Either both are voided, on one day, or neither is. The tie is never changed or deleted.
 - No weighing, void, closing or reopening is in the name of a workshop's account.
 - A token's recorded maker is the admin or still has a token, so a revocation can't leave one behind. No manager's token is recorded as made by anyone but the admin or that manager.
 
 ### Only tested
-- **That the routes load and save the right rows,** turn a month into its days, and send what was worked out. src/paper.tests compares them with paper totals, for three jobs at two workshops, with any terms, crashes and a clock that goes back. It also checks the order of dispatches, and that each month ends with weighings that really counted together.
+- **That the routes load and save the right rows,** turn a month into its days, and send what was worked out. src/paper.tests compares them with paper totals, for three jobs at two workshops, with any terms, hand-overs, crashes and a clock that goes back. It also checks the order of dispatches, each trail's jobs and figures, that `rounding` is at most a gram for each hand-over, and that each month ends with weighings that really counted together.
 - **That a final statement doesn't change, from end to end.** Its figures are proved and its dates are checked, as above, but saving it as final before it's sent is only tested.
-- **Who may see and do what.** src/main.tests tries each route as each role. It also compares all that a workshop is sent with and without another's weighings, closings and reports. The one leak that it found is in the ids (NOTES.md).
+- **Who may see and do what.** src/main.tests tries each route as each role. It also compares all that a workshop is sent with and without another's weighings, closings and reports. The one leak that it found is in the ids (NOTES.md). It does the same with yarn that came from and went to different jobs.
 - **Who may make a token, and that the right maker is recorded.** src/tokens.tests has people add accounts and make and revoke tokens in any order, and checks which tokens work, and that nobody who's dismissed has kept one.
 - **That a manager can close any job, and which reports that rejects.** src/pending.tests compares them with a list, for three jobs at two workshops.
 - **Which return** is set against which dispatch, and which weighings and closings a statement's line lists.
-- **Requests at the same time.** src/races.tests runs a closing against each other write on its job, at 65 head starts each, and holds a booking up while its month becomes final. It runs a closing that rejects reports against a report, a weighing, a void and a stream of reports. It also runs thirteen kinds of write against the end of their token, and a dispatch and a new token against the dismissal of the manager behind them.
+- **Requests at the same time.** src/races.tests runs a closing against each other write on its job, at 65 head starts each, and holds a booking up while its month becomes final. It runs a closing that rejects reports against a report, a weighing, a void and a stream of reports. It runs hand-overs and their voids against each other and against closings. It also runs thirteen kinds of write against the end of their token, and a dispatch and a new token against the dismissal of the manager behind them.
