@@ -1,7 +1,7 @@
 # Notes
 
 ## Open questions
-None.
+- Should a corrected yarn or price also show on the statements of months that were already over? The ticket says that the job has the new values "on its workshop's statement", and rule 6 says that a finished month's doesn't change. Rule 6 is kept, so those still show the slip.
 
 ## Rules that must always hold
 1. Every dry gram that we sent is returned, still held, recorded as waste or lost.
@@ -17,9 +17,14 @@ None.
 11. A hand-over's halves have one reading, and on every day both count or neither does, whatever is done at the same moment.
 12. On every trail, `from_mill` + `surplus` = `to_mill` + `waste` + `held` + `lost` + `rounding`.
 13. A workshop is never told which job its yarn came from or went to.
+14. A closing charges at the price that its job has at that moment, and a reopening credits exactly what was charged.
+15. A correction of a job's yarn or price changes no weight, and no other job.
 
 ## Other rules
-- A job is one process, on one yarn, at one workshop. Its price, and its process's allowance, are fixed when it opens. No allowance is built in, so a manager sets one before a process's first job.
+- A job is one process, on one yarn, at one workshop. Its workshop, its process and that process's allowance are fixed when it opens. No allowance is built in, so a manager sets one before a process's first job.
+- A manager may correct an open job's yarn or price, any number of times. The new price is for the whole job, and earlier closings keep their figures.
+- A statement shows each job's yarn and price as they were when its month ended. A correction alone doesn't put a job on a statement, and isn't listed there or on the job's page.
+- A correction with several faults is refused for the first of these: the caller isn't a manager, the body is bad or empty, the job is unknown, or it's closed.
 - Weights are whole grams, up to ten tonnes a weighing. Percentages and money have two decimal places. There's one currency, and a price is at most 10,000,000 a kilogram.
 - A reading is moisture content: water as a share of the weight without packaging.
 - Waste doesn't use up the allowance. Waste that a clerk has weighed is accounted for, and only fiber that never came back is a loss.
@@ -38,9 +43,9 @@ None.
 - A statement goes by the day when something was entered, and not by `weighed_on`. It `is_final` five minutes after its month ends, and a month that hasn't begun has none.
 - The first `GET` of a finished month's statement, whoever sends it, saves that it's final, along with that workshop's earlier months. That goes by the server's clock, and can't be undone. The route has no `HEAD`.
 - If the server's date is on or before a final statement, that workshop's entries are dated the first day after it.
-- If the clock goes back, nothing is dated before its job's last weighing, void, closing or reopening. It takes that later date. A weighing that was voided on its own day holds back only a closing.
+- If the clock goes back, nothing is dated before its job's last weighing, void, closing or reopening. It takes that later date. A weighing that was voided on its own day holds back only a closing. A correction holds back only a closing or another correction.
 - A weighing can be voided while its job is open, and a hand-over while both of its jobs are. Otherwise the answer is `job_closed`, even if it's already voided. Voiding a return makes its report pending again.
-- Reopening a job turns its loss back into yarn held, and credits its charge. A correction is on the statement of the month when it's made, so a figure there may be negative.
+- Reopening a job turns its loss back into yarn held, and credits its charge. A void or a reopening is on the statement of the month when it's made, so a figure there may be negative.
 - Jobs, reports and weighings are numbered across the whole mill, so the gaps in a workshop's own ids tell how many the others have, though not whose or what.
 - `GET /healthz` says that the server is up, even if the database isn't.
 - A job's page and a statement aren't paged. They work with 100,000 weighings, and fail with 500 or 507 at 400,000. Nor is a trail, which works with 1,000 jobs that have a million weighings between them.
