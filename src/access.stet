@@ -178,6 +178,7 @@ pub Jobs is row_ids.Table {
 
 pub fn jobs_to_open(_: Clerk) -> sql.Writable<Jobs, sql.Everyone> { Jobs.rows() }
 
+// These have the yarn and the price that they opened with. `jobs.current` has any corrections.
 pub fn visible_jobs(user: User) -> sql.Rows<Jobs> {
   id = user.workshop_id else return Jobs.rows().read_only()
   Jobs.rows().where("workshop_id = {id}").read_only()
@@ -202,6 +203,19 @@ pub fn closings_to_book(_: Clerk) -> sql.Writable<Closings, sql.Everyone> { Clos
 
 pub fn visible_closings(user: User) -> sql.Rows<Closings> {
   Closings.rows().where("job_id in (select job.id from {visible_jobs(user)})").read_only()
+}
+
+// ## Corrections of a job's yarn or price
+
+pub type Corrections {}
+Corrections is tables.Shared { name = "correction" }
+
+pub fn corrections_to_book(_: Manager) -> sql.Writable<Corrections, sql.Everyone> {
+  Corrections.rows()
+}
+
+pub fn visible_corrections(user: User) -> sql.Rows<Corrections> {
+  Corrections.rows().where("job_id in (select job.id from {visible_jobs(user)})").read_only()
 }
 
 // ## Hand-overs

@@ -1,6 +1,7 @@
 // A mistake is undone by marking it with the day when that's done, so the record of earlier days
 // stays as it was.
 import error
+import json { Json }
 import time { Date }
 import server/db { Tx }
 import server/http
@@ -8,11 +9,14 @@ import server/verbs { Verbs }
 import ./access { Clerk, Manager }
 import ./book { Closing, Entry }
 import ./hand_overs { LinkedEntry }
-import ./jobs
+import ./inputs { Name }
+import ./jobs { Job }
+import ./settlement { Price }
 
 pub fn add_routes(edit router: http.Router<access.Bearer>) {
   router.change("POST /weighings/:id/void", void_weighing)
   router.change("POST /jobs/:id/reopen", reopen_job)
+  router.change("POST /jobs/:id/correct", correct_job)
 }
 
 // Voiding either half of a hand-over voids both.
@@ -59,4 +63,26 @@ fn reopen_job(manager: Manager, edit tx: Tx, id: Int) -> Closing {
     """)
 
   reopened else fail error.conflict("that job is open", code: "job_open")
+}
+
+data Correction is Json { yarn: Name? = none, price_per_dry_kg: Price? = none }
+
+fn correct_job(manager: Manager, edit tx: Tx, id: Int, new: Correction) -> Job {
+  error.check(
+    new.yarn is not none or new.price_per_dry_kg is not none,
+    "a correction needs yarn, price_per_dry_kg or both",
+  )
+
+  clerk = manager.clerk
+  job = jobs.find_open(edit tx, clerk.user, id)
+  day = jobs.booking_day(edit tx, clerk, job)
+  tx.execute("""
+    insert into {access.corrections_to_book(manager)}
+      (job_id, yarn, price_per_dry_kg, booked_on, booked_by)
+    values
+      ({job.id}, {new.yarn else job.yarn}, {new.price_per_dry_kg else job.terms.price_per_dry_kg},
+       {day}, {clerk.user.account_id})
+    """)
+
+  jobs.find(edit tx, clerk.user, id)
 }

@@ -1,7 +1,8 @@
+import json
 import keys
 import sql
-import server/scenarios
-import ./mill { admin, reading, with_server }
+import server/scenarios { Reply, day, move_clock }
+import ./mill { OpenJob, admin, reading, with_server }
 
 with scenarios
 with Keys, keys.KeyChecks = mill.fake_keys()
@@ -93,5 +94,196 @@ test "the database refuses whatever is booked in a workshop's name" {
       "update closing set reopened_on = now(), reopened_by = {knitter}",
       "reopened_by_the_mill",
     )
+  })
+}
+
+// ## A job's yarn and price
+
+// Opens a job at a new workshop, as "2/28 nvy" at 1500 with 2% allowed.
+fn open_mistyped(name: Str) -> OpenJob {
+  _ = admin().put("/processes/knitting", `{"allowance_percent":2}`)
+  (clerk, workshop) = (mill.clerk(), mill.workshop(name))
+  body = json.object()
+    .put("workshop_id", workshop.id)
+    .put("process", "knitting")
+    .put("yarn", "2/28 nvy")
+    .put("price_per_dry_kg", 1500)
+  OpenJob { id: clerk.post("/jobs", body.finish()).int_at("id"), clerk, workshop }
+}
+
+// It was sent 8,500 dry grams, and 8,100 came back.
+fn mistyped_job() -> OpenJob {
+  job = open_mistyped("Knitters")
+  _ = job.dispatch(reading(10_000, "15"))
+  _ = job.bring_back("panels", reading(9000, "10"))
+  job
+}
+
+// `job` is the path to a job in the reply, with its dot.
+fn yarn_and_price(reply: Reply, job: Str = "") -> Text {
+  "{reply.text_at("{job}yarn")} at {reply.json_at("{job}terms.price_per_dry_kg")}"
+}
+
+fn lost_allowed_charge(closing: Reply) -> Text {
+  ["lost_grams", "allowed_grams", "charge"].map(name => closing.json_at(name)).join(" ")
+}
+
+test "a corrected price is for the whole job" {
+  with_server(() => {
+    job = mistyped_job()
+    expect job.show().json_at("if_closed_now.charge") == "345.00"
+    corrected = mill.manager().post("/jobs/1/correct", `{"price_per_dry_kg":150}`)
+    expect corrected.status() == 200 and corrected.text_at("yarn") == "2/28 nvy"
+    expect corrected.json_at("terms") == `{"allowance_percent":2.00,"price_per_dry_kg":150.00}`
+    expect corrected.body == job.clerk.get("/jobs").json_at("items.0")
+
+    expect job.show().json_at("if_closed_now.charge") == "34.50"
+    expect lost_allowed_charge(job.close()) == "400 170 34.50"
+    march = job.statement("2027-03")
+    expect yarn_and_price(march, "jobs.0.") == "2/28 nvy at 150.00"
+    expect march.json_at("amount_due") == "34.50"
+  })
+}
+
+test "a corrected yarn shows wherever its job does" {
+  with_server(() => {
+    job = mistyped_job()
+    body = `{"yarn":"2/28 navy","price_per_dry_kg":null}`
+    corrected = job.correct(body)
+    expect corrected.status() == 200
+    for (reply, path) in [
+      (job.show(), ""),
+      (job.clerk.get("/jobs"), "items.0."),
+      (job.workshop.client.get("/jobs?status=open"), "items.0."),
+      (job.trail(), "jobs.0."),
+      (job.statement("2027-03"), "jobs.0."),
+    ] {
+      expect yarn_and_price(reply, path) == "2/28 navy at 1500.00"
+    }
+
+    expect job.show().int_at("balance.held") == 400
+    again = job.correct(body)
+    expect again.status() == 200 and again.body == corrected.body
+  })
+}
+
+test "a closed job is reopened to be corrected, and its first closing keeps its figures" {
+  with_server(() => {
+    job = mistyped_job()
+    expect job.close().json_at("charge") == "345.00"
+    for body in [`{"price_per_dry_kg":150}`, `{"yarn":"2/28 navy"}`] {
+      refused = job.correct(body)
+      expect refused.status() == 409 and refused.text_at("code") == "job_closed"
+    }
+
+    expect yarn_and_price(job.show()) == "2/28 nvy at 1500.00"
+    _ = (admin().post("/jobs/1/reopen", ""), job.correct(`{"price_per_dry_kg":150}`), job.close())
+    page = job.show()
+    expect [0, 1].map(at => page.json_at("closings.{at}.charge")) == ["345.00", "34.50"]
+    march = job.statement("2027-03")
+    expect ["jobs.0.charged", "jobs.0.credited", "amount_due"].map(path => march.json_at(path))
+      == ["379.50", "345.00", "34.50"]
+    expect job.trail().json_at("charge") == "34.50"
+  })
+}
+
+test "a correction has a yarn or a price within a new job's limits, and nothing else" {
+  with_server(() => {
+    job = mistyped_job()
+    too_long = json.object().put("yarn", "羊".repeat(201)).finish()
+    for body in [
+      `{}`,
+      `{"yarn":null}`,
+      `{"yarn":" "}`,
+      too_long[..],
+      `{"price_per_dry_kg":-1}`,
+      `{"price_per_dry_kg":150.001}`,
+      `{"price_per_dry_kg":10000000.01}`,
+      `{"yarn":"2/28 navy","price_per_dry_kg":-1}`,
+      `{"price_per_dry_kg":150,"allowance_percent":5}`,
+      `{"yarn":"2/28 navy","workshop_id":2}`,
+      `{"yarn":"2/28 navy","process":null}`,
+      "",
+    ] {
+      expect job.correct(body).status() == 400
+    }
+
+    expect yarn_and_price(job.show()) == "2/28 nvy at 1500.00"
+    expect job.correct(`{"price_per_dry_kg":0}`).status() == 200
+    expect lost_allowed_charge(job.close()) == "400 170 0.00"
+  })
+}
+
+test "only a manager corrects a job" {
+  with_server(() => {
+    (job, body) = (mistyped_job(), `{"price_per_dry_kg":150}`)
+    for caller in [job.clerk, job.workshop.client] {
+      expect caller.post("/jobs/1/correct", body).status() == 403
+      expect caller.post("/jobs/99/correct", `{}`).status() == 403
+    }
+
+    expect admin().post("/jobs/99/correct", body).status() == 404
+    expect job.close().json_at("charge") == "345.00"
+
+    // The body is looked at before the job.
+    for id in [1, 99] {
+      expect admin().post("/jobs/{id}/correct", `{}`).status() == 400
+    }
+  })
+}
+
+test "corrections leave a job's allowance and its pending reports alone" {
+  with_server(() => {
+    job = mistyped_job()
+    _ = admin().put("/processes/knitting", `{"allowance_percent":5}`)
+    report = job.report("waste").int_at("id")
+    _ = (job.correct(`{"price_per_dry_kg":150}`), job.correct(`{"price_per_dry_kg":165}`))
+    expect job.show().json_at("terms") == `{"allowance_percent":2.00,"price_per_dry_kg":165.00}`
+    expect mill.report_statuses() == ["weighed", "pending"]
+
+    _ = job.clerk.post("/reports/{report}/reject", `{"reason":"never came"}`)
+    expect lost_allowed_charge(job.close()) == "400 170 37.95"
+  })
+}
+
+test "a correction doesn't reach the job that yarn was handed to" {
+  with_server(() => {
+    (job, next) = (mistyped_job(), open_mistyped("Others"))
+    _ = job.hand_to(next, reading(100), "leftover_yarn")
+    grams = job.trail().json_at("dry_grams")
+    corrected = job.correct(`{"yarn":"2/28 navy","price_per_dry_kg":150}`)
+    expect yarn_and_price(corrected) == "2/28 navy at 150.00"
+    expect yarn_and_price(next.show()) == "2/28 nvy at 1500.00"
+    expect job.trail().json_at("dry_grams") == grams
+
+    expect lost_allowed_charge(job.close()) == "300 170 19.50"
+    expect lost_allowed_charge(next.close()) == "100 2 147.00"
+    expect job.trail().json_at("charge") == "166.50"
+  })
+}
+
+test "each month keeps the yarn and the price that it ended with, whether or not it was read" {
+  with_server(() => {
+    job = mistyped_job()
+    _ = job.close()
+    move_clock(day * 31)
+    march: Text? = if each(false, true) { job.statement("2027-03").body } else { none }
+    _ = admin().post("/jobs/1/reopen", "")
+    _ = job.correct(`{"price_per_dry_kg":15}`)
+    move_clock(day * 29)  // It's 30 April.
+    _ = job.correct(`{"price_per_dry_kg":150}`)
+    move_clock(day)
+    _ = (job.correct(`{"yarn":"2/28 navy"}`), job.close())
+
+    expect ["2027-03", "2027-04", "2027-05"].map(month => {
+      shown = job.statement(month)
+      "{yarn_and_price(shown, "jobs.0.")}: {shown.json_at("amount_due")}"
+    })
+      == [
+        "2/28 nvy at 1500.00: 345.00",
+        "2/28 nvy at 150.00: -345.00",
+        "2/28 navy at 150.00: 34.50",
+      ]
+    if march is some(body) { expect job.statement("2027-03").body == body }
   })
 }

@@ -378,5 +378,40 @@ pub Migrations is db.Schema {
           for each row execute function check_halves('id')
         """,
     ),
+
+    // A job's row keeps the yarn and the price that it opened with, and each correction has both
+    // anew. An older build would show the wrong ones, even on a final statement, so it must not
+    // start.
+    db.step(
+      "create_correction",
+      """
+        create table correction (
+          id bigserial primary key,
+          job_id bigint not null references job,
+          yarn text not null,
+          price_per_dry_kg numeric(10, 2) not null check (price_per_dry_kg between 0 and 10000000),
+          booked_on date not null,
+          booked_by bigint not null references account);
+        create index correction_by_job on correction (job_id, booked_on, id)
+        """,
+    ).block_rollback(),
+    db_rules.on_insert(
+      "closing_is_on_its_jobs_terms_now",
+      "closing",
+      """
+        new.allowed_grams = ceil(
+          0.01 * (select allowance_percent from job where job.id = new.job_id) * (
+            select coalesce(
+              sum(floor((gross_grams - packaging_grams) * (100 - moisture_percent) * 0.01)), 0)
+            from weighing
+            where weighing.job_id = new.job_id and kind = 'dispatch' and voided_on is null))
+        and new.excess_grams = greatest(0, new.lost_grams - new.allowed_grams)
+        and new.charge = trunc(0.001 * new.excess_grams * coalesce(
+          (select price_per_dry_kg from correction where correction.job_id = new.job_id
+           order by booked_on desc, id desc limit 1),
+          (select price_per_dry_kg from job where job.id = new.job_id)), 2)
+        """,
+    ),
+    db_rules.drop("closing_is_on_its_jobs_terms"),
   ]
 }

@@ -33,9 +33,28 @@ pub data Job { id: Id<Jobs>, workshop_id: Int, process: Process, yarn: Text, ter
 pub Job is Json
 pub Job is Row
 
+// The jobs that the user may see, with the yarn and the price that they have now.
+pub fn current(user: User) -> sql.Rows<Job> { corrected_by(user, access.visible_corrections(user)) }
+
+// The same jobs, as they were when `day` began.
+pub fn before(user: User, day: Date) -> sql.Rows<Job> {
+  corrected_by(user, access.visible_corrections(user).where("booked_on < {day}"))
+}
+
+fn corrected_by(user: User, corrections: sql.Rows<access.Corrections>) -> sql.Rows<Job> {
+  """
+    select job.id, job.workshop_id, job.process, job.allowance_percent,
+      coalesce(latest.yarn, job.yarn) as yarn,
+      coalesce(latest.price_per_dry_kg, job.price_per_dry_kg) as price_per_dry_kg
+    from {access.visible_jobs(user)} left join lateral (
+      select * from {corrections} where correction.job_id = job.id
+      order by booked_on desc, id desc limit 1) latest on true
+    """
+}
+
 // Another workshop's job gets 404, as if it didn't exist.
 pub fn find(edit tx: Tx, user: User, id: Int) -> Job {
-  error.found(tx.find<Job>(access.visible_jobs(user), id))
+  error.found(tx.find<Job>(current(user), id))
 }
 
 pub fn find_open(edit tx: Tx, user: User, id: Int) -> Job {
@@ -111,7 +130,7 @@ pub fn Status.of(booked: Book) -> Status {
 data Filter is http.Query { workshop_id: Int? = none, status: Status? = none }
 
 fn list_jobs(user: User, edit tx: Tx, filter: Filter, paging: Paging) -> Page<Job> {
-  var rows = access.visible_jobs(user)
+  var rows = current(user)
   if filter.workshop_id is some(id) { rows = rows.where("workshop_id = {id}") }
   if filter.status is some(status) {
     rows = rows.where("""

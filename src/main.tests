@@ -20,6 +20,7 @@ fn set_up_workshop(name: Str) -> Customer {
   _ = job.bring_back("waste", mill.accepting_surplus(reading(10), false))
   _ = job.close()
   _ = admin().post("/jobs/{job.id}/reopen", "")
+  _ = job.correct(json.object().put("yarn", "navy for {name}").put("price_per_dry_kg", 15).finish())
   _ = job.report("waste")
   _ = job.statement("2027-03")
 
@@ -42,11 +43,16 @@ fn set_up_workshop(name: Str) -> Customer {
       "POST /jobs/:id/dispatches",
       "POST /jobs/:id/close",
       "POST /jobs/:id/reopen",
+      "POST /jobs/:id/correct",
       "GET /jobs/:id/trail",
       "/reports/:id/*",
       "/weighings/*",
     ],
-    never_changes: [([knitter], "select * from weighing"), ([knitter], "select * from closing")],
+    never_changes: [
+      ([knitter], "select * from weighing"),
+      ([knitter], "select * from closing"),
+      ([knitter], "select * from correction"),
+    ],
   }
 }
 

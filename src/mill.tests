@@ -135,6 +135,8 @@ pub fn OpenJob.void(self, weighing_id: Int) -> Reply {
   @clerk.post("/weighings/{weighing_id}/void", "")
 }
 
+pub fn OpenJob.correct(self, body: Str) -> Reply { admin().post("/jobs/{@id}/correct", body) }
+
 pub fn OpenJob.close(self) -> Reply { @clerk.post("/jobs/{@id}/close", "") }
 
 pub fn OpenJob.close_rejecting(self, by: TestClient, reason: Str = "nothing arrived") -> Reply {

@@ -56,10 +56,11 @@ fn load_statement(edit tx: Tx, user: User, id: Int, month: YearMonth, is_final: 
   Statement { workshop, month, is_final, figures: Flat(figures) }
 }
 
-// Leaves out jobs that were closed for the whole period, so that old years aren't read again.
+// Leaves out jobs that were closed for the whole period, so that old years aren't read again. A
+// later correction doesn't show, or it would change a final statement.
 fn unsettled_jobs(edit tx: Tx, user: User, workshop: Workshop, days: Period) -> List<Job> {
   tx.all<Job>("""
-    select * from {access.visible_jobs(user)}
+    select * from {jobs.before(user, days.end)}
     where workshop_id = {workshop.id} and not exists (
       select 1 from {access.visible_closings(user)}
       where closing.job_id = job.id and closing.booked_on < {days.start}

@@ -34,7 +34,7 @@ fn joined_jobs(edit tx: Tx, clerk: Clerk, start: Job) -> List<Job> {
       where (
         select voided_on is null from {access.visible_weighings(clerk.user)}
         where weighing.id = hand_over.return_id))
-    select * from {access.visible_jobs(clerk.user)}
+    select * from {jobs.current(clerk.user)}
     where id in (select joined.id from joined) order by id
     """)
 }
