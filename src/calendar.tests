@@ -93,6 +93,44 @@ test "yarn doesn't come back in the month before it went out, even if the clock 
   })
 }
 
+test "the last correction is the one that counts, even if the clock has gone back" {
+  with_server(() => {
+    job = mill.knitting_job()
+    with_fast_clock(() => { _ = job.correct(`{"price_per_dry_kg":10}`) })
+    _ = job.correct(`{"price_per_dry_kg":20}`)
+    expect job.show().json_at("terms.price_per_dry_kg") == "20.00"
+
+    // A weighing isn't held back.
+    expect job.dispatch(reading(1000)).text_at("booked_on") == "2027-03-01"
+  })
+}
+
+test "a closing's statement shows the price that it charged, even if the clock has gone back" {
+  with_server(() => {
+    job = mill.knitting_job()
+    _ = job.dispatch(reading(1000))
+    with_fast_clock(() => { _ = job.correct(`{"price_per_dry_kg":10}`) })
+    _ = job.close()
+
+    move_clock(day * 31)
+    expect ["2027-03", "2027-04"].map(month => {
+      shown = job.statement(month)
+      "{shown.json_at("amount_due")} at {shown.json_at("jobs.0.terms.price_per_dry_kg")}"
+    }) == ["0.00 at 150.00", "9.80 at 10.00"]
+  })
+}
+
+test "a correction isn't dated while its job was closed, even if the clock has gone back" {
+  with_server(() => {
+    job = mill.knitting_job()
+    _ = (job.dispatch(reading(1000)), job.close())
+    march = job.statement("2027-03").body
+    with_fast_clock(() => { _ = admin().post("/jobs/1/reopen", "") })
+    expect job.correct(`{"price_per_dry_kg":10}`).status() == 200
+    expect job.statement("2027-03").body == march
+  })
+}
+
 test "the database refuses a job's dates out of order" {
   with_server(() => {
     job = mill.knitting_job()
@@ -141,6 +179,7 @@ test "a final statement stays as it was when the clock is set back into its mont
     if is_closed {
       expect admin().post("/jobs/1/reopen", "").text_at("reopened_on") == "2027-04-01"
     } else {
+      expect job.correct(`{"yarn":"grey"}`).text_at("yarn") == "grey"
       expect job.dispatch(reading(500)).text_at("booked_on") == "2027-04-01"
       expect job.bring_back("panels", reading(400)).text_at("booked_on") == "2027-04-01"
       expect job.clerk.post("/weighings/1/void", "").text_at("voided_on") == "2027-04-01"

@@ -51,7 +51,8 @@ fn close_job(
 
   booked = jobs.load_book(edit tx, clerk.user, job)
   settled = booked.settle(job.terms)
-  day = jobs.booking_day(edit tx, clerk, job, follows: booked.last_entry_day())
+  corrected_on = jobs.last_correction_day(edit tx, clerk.user, job)
+  day = jobs.booking_day(edit tx, clerk, job, follows: [booked.last_entry_day(), corrected_on])
   row.required(tx.execute_one<Closing>("""
     insert into {access.closings_to_book(clerk)}
       (job_id, lost_grams, allowed_grams, excess_grams, charge, booked_on, booked_by)

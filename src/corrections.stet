@@ -75,7 +75,8 @@ fn correct_job(manager: Manager, edit tx: Tx, id: Int, new: Correction) -> Job {
 
   clerk = manager.clerk
   job = jobs.find_open(edit tx, clerk.user, id)
-  day = jobs.booking_day(edit tx, clerk, job)
+  corrected_on = jobs.last_correction_day(edit tx, clerk.user, job)
+  day = jobs.booking_day(edit tx, clerk, job, follows: [corrected_on])
   tx.execute("""
     insert into {access.corrections_to_book(manager)}
       (job_id, yarn, price_per_dry_kg, booked_on, booked_by)

@@ -74,8 +74,9 @@ data DateLimits is Row {
 
 // Returns the date for something that's booked on the job now. Statements and the order of
 // dispatches need a job's dates never to go back. A weighing that was voided on its own day affects
-// neither, so it holds nothing back, unless the caller gives its date as `follows`.
-pub fn booking_day(edit tx: Tx, clerk: Clerk, job: Job, follows: Date? = none) -> Date {
+// neither, so it holds nothing back, unless the caller gives its date in `follows`. Nor does a
+// correction.
+pub fn booking_day(edit tx: Tx, clerk: Clerk, job: Job, follows: [Date?] = []) -> Date {
   limits = row.required(tx.one<DateLimits>("""
     select final_through, (
         select max(greatest(booked_on, reopened_on)) from {access.visible_closings(clerk.user)}
@@ -87,11 +88,18 @@ pub fn booking_day(edit tx: Tx, clerk: Clerk, job: Job, follows: Date? = none) -
     from {access.visible_workshops(clerk.user)} where id = {job.workshop_id}
     """))
 
-  calendar.day_to_book(calendar.today(), limits.final_through, [
-    limits.last_closed_or_reopened,
-    limits.last_weighed_or_voided,
-    follows,
-  ])
+  var earlier: List<Date?> = [limits.last_closed_or_reopened, limits.last_weighed_or_voided]
+  earlier.extend(follows)
+  calendar.day_to_book(calendar.today(), limits.final_through, earlier)
+}
+
+// A correction that was dated before this day wouldn't be the latest, and a closing would be on a
+// statement that shows another price than it charged.
+pub fn last_correction_day(edit tx: Tx, user: User, job: Job) -> Date? {
+  tx.one<Date>("""
+    select booked_on from {access.visible_corrections(user)} where job_id = {job.id}
+    order by booked_on desc limit 1
+    """)
 }
 
 // The halves of a hand-over are booked on one day, which has to suit the `other` job too.
