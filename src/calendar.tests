@@ -164,6 +164,27 @@ test "the database refuses a job's dates out of order" {
   })
 }
 
+test "the database refuses a correction's date out of order" {
+  with_server(() => {
+    job = mill.knitting_job()
+    _ = (job.close(), admin().post("/jobs/1/reopen", ""))
+    expect mill.database_refuses(
+      "{mill.add_correction} '2027-02-28', 1",
+      "correction_is_dated_in_order",
+    )
+
+    with_fast_clock(() => { _ = job.correct(`{"yarn":"navy"}`) })
+    expect mill.database_refuses(
+      "{mill.add_correction} '2027-03-31', 1",
+      "correction_is_dated_in_order",
+    )
+    expect mill.database_refuses(
+      "{mill.add_closing} 0, 0, 0, 0, '2027-03-31', 1",
+      "closing_follows_corrections",
+    )
+  })
+}
+
 // ## Final statements
 
 test "a final statement stays as it was when the clock is set back into its month" {
@@ -247,6 +268,10 @@ test "the database refuses any change to a final statement" {
     expect mill.database_refuses(
       "{mill.add_closing} 1000, 20, 980, 147, '2027-03-31', 1",
       "closing_is_in_open_month",
+    )
+    expect mill.database_refuses(
+      "{mill.add_correction} '2027-03-31', 1",
+      "correction_is_in_open_month",
     )
     changes: List<Sql> = [
       "final_through = null",

@@ -287,3 +287,36 @@ test "each month keeps the yarn and the price that it ended with, whether or not
     if march is some(body) { expect job.statement("2027-03").body == body }
   })
 }
+
+test "the database refuses a closing at any price but its job's latest" {
+  with_server(() => {
+    (job, other) = (mistyped_job(), open_mistyped("Others"))
+    _ = (job.correct(`{"price_per_dry_kg":15}`), job.correct(`{"price_per_dry_kg":150}`))
+    _ = other.correct(`{"price_per_dry_kg":100}`)
+    charges: List<Sql> = ["345", "3.45", "23"]
+    for charge in charges {
+      expect mill.database_refuses(
+        "{mill.add_closing} 400, 170, 230, {charge}, '2027-03-01', 1",
+        "closing_is_on_its_jobs_terms_now",
+      )
+    }
+
+    expect job.close().json_at("charge") == "34.50"
+  })
+}
+
+test "the database keeps each correction, and only takes a manager's on an open job" {
+  with_server(() => {
+    job = mistyped_job()
+    _ = job.correct(`{"price_per_dry_kg":150}`)
+    expect mill.database_refuses("update correction set yarn = 'grey'", "correction_is_final")
+    expect mill.database_refuses("delete from correction", "correction_is_kept")
+    expect mill.database_refuses(
+      "{mill.add_correction} '2027-03-01', (select id from account where role = 'clerk')",
+      "corrected_by_a_manager",
+    )
+
+    _ = job.close()
+    expect mill.database_refuses("{mill.add_correction} '2027-03-01', 1", "corrected_on_open_job")
+  })
+}

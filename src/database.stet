@@ -413,5 +413,41 @@ pub Migrations is db.Schema {
         """,
     ),
     db_rules.drop("closing_is_on_its_jobs_terms"),
+    db_rules.on_update("correction_is_final", "correction", "false"),
+    db_rules.on_delete("correction_is_kept", "correction", "false"),
+    db_rules.on_insert("corrected_on_open_job", "correction", job_is_open),
+    db_rules.on_insert(
+      "corrected_by_a_manager",
+      "correction",
+      "exists (select 1 from account where account.id = new.booked_by and role = 'manager')",
+    ),
+    db_rules.on_insert(
+      "correction_is_dated_in_order",
+      "correction",
+      """
+        not exists (
+          select 1 from closing
+          where closing.job_id = new.job_id and closing.reopened_on > new.booked_on)
+        and not exists (
+          select 1 from correction other
+          where other.job_id = new.job_id and other.booked_on > new.booked_on)
+        """,
+    ),
+    db_rules.on_insert(
+      "closing_follows_corrections",
+      "closing",
+      """
+        not exists (
+          select 1 from correction
+          where correction.job_id = new.job_id and correction.booked_on > new.booked_on)
+        """,
+    ),
+    db.step(
+      "correct_in_open_months",
+      """
+        create trigger correction_is_in_open_month after insert on correction
+          for each row execute function book_in_open_month('booked_on')
+        """,
+    ),
   ]
 }

@@ -183,3 +183,9 @@ pub const add_closing: Sql = """
     (job_id, lost_grams, allowed_grams, excess_grams, charge, booked_on, booked_by)
   select 1,
   """
+
+// The same for a correction to 10.00 a kilogram, which goes on with its date and its account.
+pub const add_correction: Sql = """
+  insert into correction (job_id, yarn, price_per_dry_kg, booked_on, booked_by)
+  select 1, 'grey', 10,
+  """
