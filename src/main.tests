@@ -103,6 +103,11 @@ test "a workshop can't tell that another was sent yarn, had a weighing voided or
   })
 }
 
+test "a workshop can't tell that another's job was corrected" {
+  set_time_limit(5m)
+  expect_hidden(rival => rival.correct(`{"yarn":"navy","price_per_dry_kg":10}`))
+}
+
 // Ids are shared by the whole mill, so a new report's id tells how many others there are. NOTES.md
 // allows that.
 test "a workshop can't tell what another has reported" {

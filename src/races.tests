@@ -141,6 +141,36 @@ test "a reopening and a second closing" {
   })
 }
 
+// ## Corrections
+
+fn correct_price(job: OpenJob) -> Int { job.correct(`{"price_per_dry_kg":10}`).status() }
+
+test "a closing and a correction" {
+  with_server(() => {
+    expect race(_ => 0, close, (job, _) => correct_price(job)) == [
+      "(200, 200) closed lost 1000 charged [9.80]",
+      "(200, 409) closed lost 1000 charged [147.00]",
+    ]
+  })
+}
+
+test "when one manager corrects the price and another the yarn, both corrections last" {
+  with_server(() => {
+    (model, manager) = (mill.knitting_job(), mill.manager())
+    for head_start in -2 * max_head_start..=2 * max_head_start {
+      job = model.another()
+      expect overlap(
+        head_start,
+        () => correct_price(job),
+        () => manager.post("/jobs/{job.id}/correct", `{"yarn":"navy"}`).status(),
+      ) == (200, 200)
+
+      page = job.show()
+      expect page.text_at("yarn") == "navy" and page.json_at("terms.price_per_dry_kg") == "10.00"
+    }
+  })
+}
+
 // ## A closing that rejects what's pending
 
 fn close_rejecting(job: OpenJob) -> Int { job.close_rejecting(admin()).status() }
@@ -391,6 +421,41 @@ test "both halves go into the next month if the second's becomes final as they'r
   })
 }
 
+test "a statement isn't final until a correction that's under way has been saved" {
+  with_server(() => {
+    job = mill.knitting_job()
+    _ = job.dispatch(reading(1000))
+    set_peer("sql", :slow(round_trip))
+    (_, march) = tasks.all(
+      () => hold_open("{mill.add_correction} '2027-03-01', 1"),
+      () => read_march_in_april(job),
+    )
+
+    expect march.json_at("is_final") == "true" and march.text_at("jobs.0.yarn") == "grey"
+    expect job.statement("2027-03").body == march.body
+  })
+}
+
+test "a correction that had only chosen its date goes into the next month" {
+  with_server(() => {
+    job = mill.knitting_job()
+    _ = job.dispatch(reading(1000))
+    set_peer("sql", :slow(round_trip))
+    (_, status, march) = tasks.all(
+      () => hold_open("lock table correction in exclusive mode"),
+      () => {
+        wait(round_trip * 20)
+        correct_price(job)
+      },
+      () => read_march_in_april(job),
+    )
+
+    expect status == 200 and march.json_at("is_final") == "true"
+    expect job.statement("2027-03").body == march.body
+    expect job.statement("2027-04").json_at("jobs.0.terms.price_per_dry_kg") == "10.00"
+  })
+}
+
 // ## A write and the end of its token
 
 // Returns each kind of write as its method, path and body, with new rows for it to act on.
@@ -413,6 +478,7 @@ fn every_write(model: OpenJob, account_id: Int) -> List<(Text, Text, Text)> {
     ("POST", "/weighings/{weighing}/void", ""),
     ("POST", "/jobs/{empty.id}/close", ""),
     ("POST", "/jobs/{closed.id}/reopen", ""),
+    ("POST", "/jobs/{open.id}/correct", `{"yarn":"navy"}`),
     ("GET", "/workshops/{unread}/statements/2027-01", ""),  // This makes the month final.
   ]
 }
@@ -424,6 +490,7 @@ fn saved_rows() -> List<List<Text?>> {
       union all select workshop::text from workshop
       union all select allowance::text from allowance
       union all select job::text from job
+      union all select correction::text from correction
       union all select report::text from report
       union all select weighing::text from weighing
       union all select closing::text from closing) lines
@@ -433,7 +500,7 @@ fn saved_rows() -> List<List<Text?>> {
 test "once a token has been revoked or replaced, nothing more is saved in its name" {
   set_time_limit(5m)
   with_server(() => {
-    (model, which) = (mill.knitting_job(), each(0..13))
+    (model, which) = (mill.knitting_job(), each(0..14))
     var outcomes = List<Text>()
     for head_start in -4..=max_head_start {
       dismissed = mill.manager()
