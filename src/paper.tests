@@ -16,6 +16,8 @@ type Allowance = Int where 0 <= it <= 10_000
 type Price = Int where 0 <= it <= 1_000_000_000
 type Back = panels | processed_yarn | leftover_yarn | waste
 
+type Yarn = grey | navy | ecru
+
 data Parcel { net: NetGrams, moisture: Moisture }
 data Terms { allowance: Allowance, price: Price }
 
@@ -27,6 +29,7 @@ type Action =
   | void(u8)
   | close
   | reopen
+  | correct(Yarn?, Price?)
   | next_month
   | set_clock_back
   | read_statements
@@ -47,11 +50,17 @@ data Slip {
   twin: (Which, Int)? = none,
 }
 
+// A job's yarn and price after a correction. That's booked in the clock's month, or if the clock
+// has gone back, in one up to the latest that it has shown.
+data Label { text: Text, earliest_month: Text = "", latest_month: Text = "" }
+
 // `cents` has what the job was charged in each month, less what it was credited. `history` has the
 // ids of the slips as they were after each step.
 data Paper {
   job: OpenJob,
   terms: Terms,
+  yarn: Yarn = :grey,
+  labels: List<Label> = [],
   slips: List<Slip> = [],
   charged: Int? = none,
   cents: Map<Text, Int> = Map(),
@@ -75,6 +84,13 @@ fn Paper.excess_cents(self) -> Int {
   max(@missing() - (@sent() * @terms.allowance + 9999) / 10_000, 0) * @terms.price / 1000
 }
 
+fn Paper.label(self) -> Text { "{@yarn.name} at {decimal(@terms.price)}" }
+
+// `job` is the path to a job in the reply, with its dot.
+fn label_at(reply: Reply, job: Str = "") -> Text {
+  "{reply.text_at("{job}yarn")} at {reply.json_at("{job}terms.price_per_dry_kg")}"
+}
+
 fn decimal(hundredths: Int) -> Text { "{hundredths / 100}.{(hundredths % 100).zero_pad(2)}" }
 
 fn cents_at(reply: Reply, path: Str) -> Int {
@@ -87,7 +103,9 @@ fn month_at(reply: Reply, path: Str) -> Text { reply.text_at(path).first_bytes(7
 
 fn Paper.open(workshop_job: OpenJob, terms: Terms) -> Paper {
   _ = admin().put("/processes/dyeing", "\{\"allowance_percent\":{decimal(terms.allowance)}\}")
-  Paper { job: workshop_job.another("dyeing", decimal(terms.price)), terms }
+  var paper = Paper { job: workshop_job.another("dyeing", decimal(terms.price)), terms }
+  paper.labels.push(Label { text: paper.label() })
+  paper
 }
 
 fn Paper.send(edit self, parcel: Parcel) {
@@ -177,6 +195,20 @@ fn Paper.reopen(edit self) {
   @cents.get_or_insert(month_at(reply, "reopened_on"), 0) -= charge
 }
 
+fn Paper.correct(edit self, yarn: Yarn?, price: Price?, latest_month: Str) {
+  name = yarn.map(one => json.quote(one.name)) else "null"
+  amount = price.map(cents => decimal(cents)) else "null"
+  reply = @job.correct("\{\"yarn\":{name},\"price_per_dry_kg\":{amount}\}")
+  is_empty = yarn is none and price is none
+  expect reply.status() == if is_empty { 400 } else if @is_open() { 200 } else { 409 }
+  if reply.status() != 200 { return }
+
+  @yarn = yarn else @yarn
+  @terms.price = price else @terms.price
+  expect label_at(reply) == @label()
+  @labels.push(Label { text: @label(), earliest_month: this_month(), latest_month })
+}
+
 // ## The checks
 
 // `grams` gives one of the figures of a balance.
@@ -188,6 +220,7 @@ fn Paper.check_grams(self, grams: fn(Str) -> Int) {
 
 fn Paper.check_page(self) {
   page = @job.show()
+  expect label_at(page) == @label()
   @check_grams(name => page.int_at("balance.{name}"))
   expect page.int_at("balance.held") == @held()
   if @is_open() {
@@ -229,6 +262,7 @@ fn check_trail(trail: Reply, joined: [Paper]) {
   expect trail.int_at("jobs.size") == joined.size
   for at, paper in joined {
     expect trail.int_at("jobs.{at}.id") == paper.job.id
+    expect label_at(trail, "jobs.{at}.") == paper.label()
     expect trail.int_at("jobs.{at}.handed_in") == paper.handed_in()
     expect trail.int_at("jobs.{at}.handed_on") == paper.handed_on()
     expect cents_at(trail, "jobs.{at}.charge") == (paper.charged else 0)
@@ -297,11 +331,32 @@ fn Paper.check_month_ends(self, statements: [Reply]) {
   for end in month_ends { expect real.has(end) }
 }
 
+// A line has the yarn and the price that its month ended with. If the job was closed then, that's
+// the price that it was charged at.
+fn Paper.check_label(self, statement: Reply) {
+  lines = List.filled_by(statement.int_at("jobs.size"), at => "jobs.{at}")
+  line = lines.first_where(path => statement.int_at("{path}.id") == @job.id) else return
+  month = statement.text_at("month")
+  surely_made = @labels.count(label => label.latest_month <= month)
+  maybe_made = @labels.find_where(label => label.earliest_month > month) else @labels.size
+  expect @labels[surely_made - 1..maybe_made].any(
+    label => label.text == label_at(statement, "{line}.")
+  )
+
+  price = cents_at(statement, "{line}.terms.price_per_dry_kg")
+  for at, closing in json.parse(statement.json_at("{line}.closings")).root().items() {
+    if closing.at("reopened_on").has_value() { continue }
+    expect cents_at(statement, "{line}.closings.{at}.charge")
+      == closing.at("excess_grams").int() * price / 1000
+  }
+}
+
 fn check_workshop(papers: [Paper], months: [Text]) {
   statements = months.map(month => papers[0].job.statement(month))
   for paper in papers {
     paper.check_lines(statements)
     paper.check_month_ends(statements)
+    for statement in statements { paper.check_label(statement) }
   }
 
   for at, month in months {
@@ -335,6 +390,7 @@ fn play(terms: [Terms; 3], steps: [(Which, Action)]) {
         :void(from_last) => void(edit papers, which, from_last)
         :close => papers[which].close()
         :reopen => papers[which].reopen()
+        :correct(yarn, price) => papers[which].correct(yarn, price, months[months.size - 1])
         :next_month => {
           move_clock(day * 31)
           months.push_unique(this_month())
@@ -410,6 +466,23 @@ test "they also do when yarn is often handed over, and that's often voided" {
     action: Action = match rng.below(6) {
       0 | 1 => :hand_to(Which(rng.below(3)), parcel)
       2 => :void(u8(rng.below(3)))
+      else => likely_action(edit rng)
+    }
+
+    (Which(rng.below(3)), action)
+  }))
+}
+
+test "they also do when a job's yarn and price are often corrected" {
+  set_time_limit(5m)
+  var rng = random.new(each(1, 2, 3, 4))
+  play(likely_terms, List.filled_by(120, _ => {
+    (yarn, price) = (Yarn.all[rng.below(3)], Price(rng.below(200_000)))
+    action: Action = match rng.below(12) {
+      0 => :correct(yarn, none)
+      1 => :correct(none, price)
+      2 => :correct(yarn, price)
+      3 => :hand_to(Which(rng.below(3)), Parcel { net: 1 + rng.below(4000), moisture: 1200 })
       else => likely_action(edit rng)
     }
 
