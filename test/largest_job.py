@@ -1,6 +1,7 @@
 #!/usr/bin/env python3
 """Runs a long job through the built server, with each number at its limit and four clerks at once.
 
+Then has four managers correct it at once, many times over.
 Then closes a job over all the reports that it can have, and dismisses a manager who made many tokens.
 Last, hands yarn along a trail of 1,000 jobs, and cuts that in two.
 """
@@ -17,6 +18,7 @@ TOKEN = "the-admin-token-for-this-script"
 MAX_GRAMS = MAX_PRICE = 10_000_000
 MAX_PENDING = 500
 DISPATCHES = 1500
+CORRECTIONS = 1000
 TOKENS = 300
 TRAIL_JOBS = 1000
 
@@ -82,6 +84,26 @@ def hire(role, workshop_id=None, maker=TOKEN):
     return id, call("POST", f"/accounts/{id}/token", None, 201, maker)["token"]
 
 
+def correct_long_job():
+    """Leaves the job at half of its price, which halves what it's charged."""
+    charged = call("POST", "/jobs/1/reopen")["charge"]
+
+    def keep_correcting(manager):
+        for _ in range(CORRECTIONS // 4):
+            call("POST", "/jobs/1/correct", {"yarn": "毛" * 200, "price_per_dry_kg": MAX_PRICE}, 200, manager)
+
+    with ThreadPoolExecutor(4) as desks:
+        list(desks.map(keep_correcting, [hire("manager")[1] for _ in range(4)]))
+
+    job = call("POST", "/jobs/1/correct", {"price_per_dry_kg": MAX_PRICE // 2})
+    assert job["yarn"] == "毛" * 200 and call("GET", "/jobs")["items"] == [job]
+
+    closing = call("POST", "/jobs/1/close")
+    assert closing["charge"] == charged / 2
+    [line] = call("GET", f"/workshops/1/statements/{closing['booked_on'][:7]}")["jobs"]
+    assert (line["yarn"], line["terms"]) == (job["yarn"], job["terms"])
+
+
 def close_over_reports(pending):
     """Closes a job that has `pending` reports, while its workshop files more on eight connections."""
     job = call("POST", "/jobs", {"workshop_id": 1, "process": "knitting", "yarn": "grey", "price_per_dry_kg": 1}, 201)
@@ -143,6 +165,7 @@ with open("server.log", "w") as log:
 try:
     wait_until_up()
     run_job()
+    correct_long_job()
     close_over_reports(MAX_PENDING)
     close_over_reports(1)
     dismiss_manager()
