@@ -23,7 +23,7 @@ It listens on `HOST` and `PORT`, by default 127.0.0.1:8080. Set `HOSTS` to the n
 
 **Keep the server's clock right.** The first person to read a finished month's statement makes it final, and that can't be undone. If the clock is ten years fast just then, that workshop's later entries and charges are all dated ten years on.
 
-When you upgrade from a build that didn't record who made each token, stop all of its copies first. It won't start again on that database. A build from before hand-overs does still start, but it can't show or void one.
+When you upgrade from a build that couldn't correct a job, stop all of its copies first, since they'd go on showing the yarn and the price that a job opened with. It won't start again on that database.
 
 ## A first job
 
@@ -51,6 +51,7 @@ Each takes a bearer token, apart from `GET /healthz`. A workshop sees only its o
 | `POST /accounts/:id/token`, or `DELETE` to revoke it | manager | |
 | `PUT /processes/:process` (`dyeing`, `winding` or `knitting`) | manager | `allowance_percent` |
 | `POST /jobs/:id/reopen` | manager | |
+| `POST /jobs/:id/correct` | manager | `yarn?` and `price_per_dry_kg?`, but at least one |
 | `POST /jobs` | clerk | `workshop_id`, `process`, `yarn`, `price_per_dry_kg` |
 | `POST /jobs/:id/dispatches` | clerk | `gross_grams`, `packaging_grams`, `moisture_percent`, `weighed_on?` |
 | `POST /reports/:id/weigh` | clerk | The same, `accept_surplus?` and `to_job_id?` |
@@ -66,6 +67,12 @@ Each takes a bearer token, apart from `GET /healthz`. A workshop sees only its o
 | `GET /workshops/:id/statements/:month`, such as `2027-03` | workshop | |
 
 A long list has a `next`, to pass as `?after=`. A write that's repeated within a day with the same `Idempotency-Key` header is done once, apart from making a token. An error is `{"error": "…"}`, and a conflict also has a `code`. NOTES.md has the smaller rules.
+
+## Correcting a job's yarn or price
+
+A manager sends the right `yarn`, `price_per_dry_kg` or both to `POST /jobs/:id/correct`, and the reply is the job. One that's left out or null stays as it is, and any other field gets 400. A closed job gets `job_closed`, so reopen it first, which credits what it was charged.
+
+The new price is for the whole job, including yarn that was sent before. Earlier closings keep their figures. The new values are on this month's statement and later ones, and **a month that's already over keeps the old ones.**
 
 ## Handing yarn to the next job
 
@@ -109,7 +116,7 @@ The proofs start from the rows that a route has loaded, and end at the figures t
 - **Oldest first.** A job lists its dispatches that aren't voided by `weighed_on`, and then by id. Nothing is set against one while any of an older one is out. Each adds up, and their `sent`, `held` and `lost` add up to the job's.
 - **A statement's grams.** A line's are those of the job's weighings that counted when the month ended, less those that counted when it began. The totals are the sums of the lines, and a job is only left off if all its figures are zero.
 - **Its amount due** is the charges of the closings that were booked in the month, less those of the closings that were reopened in it, each once and at its own amount. Only the workshop's own jobs count, and only their own rows.
-- **A statement depends only on its workshop's own past.** Its lines and totals are the same whatever other workshops' rows it's given, and whatever is booked, voided, closed or reopened with a later date.
+- **A statement depends only on its workshop's own past.** Its lines and totals are the same whatever other workshops' rows it's given, and whatever is booked, voided, closed or reopened with a later date. That's given each job's yarn and price. Finding the ones that it had when the month ended is only tested.
 - **A trail's grams.** `from_mill` + `surplus` = `to_mill` + `waste` + `held` + `lost` + `rounding`. Each of those is as the table above says, over the listed jobs' weighings that aren't voided. Finding those jobs, and which weighings are halves, is only tested.
 - **Its charge** is the sum of its jobs'. A job's is that of its closing in force, or zero if it's open.
 - **A return that the clerk hasn't confirmed** leaves its job with a surplus of at most a gram for each weighing. Fiber that really is out, by the readings with nothing rounded, never needs confirming. That the route asks is only tested.
@@ -120,9 +127,10 @@ The proofs take each row's dates as given. That a job's weighings are dated in t
 When a job has a surplus, what's proved is the sum of `returned` and `waste`, and that neither is more than was weighed. How the surplus is split between them is only tested.
 
 ### Checked by the database, on every write
-- Nothing is booked, voided, closed or reopened with a date on or before a statement that was given out as final. That statement can't be made open again, and its workshop can't be renamed.
+- Nothing is booked, voided, closed, reopened or corrected with a date on or before a statement that was given out as final. That statement can't be made open again, and its workshop can't be renamed.
 - A job's closings and reopenings are dated in order with its weighings and voids, and no void is dated before its weighing.
-- A closing's loss, allowance and charge are worked out again, from its own job's weighings and terms. A job never changes its workshop or its terms.
+- A closing's loss, allowance and charge are worked out again, from its own job's weighings, allowance and latest price. A job never changes its workshop, its process or its allowance.
+- A correction is in a manager's name, is of an open job, and is never changed or deleted. It isn't dated before that job's last reopening or correction, and no later closing is dated before it.
 - A job has one closing in force at most, and can't close while a report is pending. A report counts once.
 - A closed job's weighings can't be added to or voided, and no weighing or closing is deleted, or has its job, figures or dates rewritten.
 - A hand-over ties a return of yarn to another job's dispatch, with the same reading and dates. Either both are voided, on one day, or neither is. The tie is never changed or deleted.
@@ -130,10 +138,11 @@ When a job has a surplus, what's proved is the sum of `returned` and `waste`, an
 - A token's recorded maker is the admin or still has a token, so a revocation can't leave one behind. No manager's token is recorded as made by anyone but the admin or that manager.
 
 ### Only tested
-- **That the routes load and save the right rows,** turn a month into its days, and send what was worked out. src/paper.tests compares them with paper totals, for three jobs at two workshops, with any terms, hand-overs, crashes and a clock that goes back. It also checks the order of dispatches, each trail's jobs and figures, that `rounding` is at most a gram for each hand-over, and that each month ends with weighings that really counted together.
-- **That a final statement doesn't change, from end to end.** Its figures are proved and its dates are checked, as above, but saving it as final before it's sent is only tested.
-- **Who may see and do what.** src/main.tests tries each route as each role. It also compares all that a workshop is sent with and without another's weighings, closings and reports. The one leak that it found is in the ids (NOTES.md). It does the same with yarn that came from and went to different jobs.
+- **That the routes load and save the right rows,** turn a month into its days, and send what was worked out. src/paper.tests compares them with paper totals, for three jobs at two workshops, with any terms, hand-overs, corrections, crashes and a clock that goes back. It also checks the order of dispatches, each trail's jobs and figures, that `rounding` is at most a gram for each hand-over, and that each month ends with weighings that really counted together.
+- **That a correction changes no weight and no other job,** and which yarn and price a page, a trail and each month's statement show. src/paper.tests checks those too.
+- **That a final statement doesn't change, from end to end.** Its figures are proved and its dates are checked, as above, but saving it as final before it's sent, and leaving out later corrections, are only tested.
+- **Who may see and do what.** src/main.tests tries each route as each role. It also compares all that a workshop is sent with and without another's weighings, closings, corrections and reports. The one leak that it found is in the ids (NOTES.md). It does the same with yarn that came from and went to different jobs.
 - **Who may make a token, and that the right maker is recorded.** src/tokens.tests has people add accounts and make and revoke tokens in any order, and checks which tokens work, and that nobody who's dismissed has kept one.
 - **That a manager can close any job, and which reports that rejects.** src/pending.tests compares them with a list, for three jobs at two workshops.
 - **Which return** is set against which dispatch, and which weighings and closings a statement's line lists.
-- **Requests at the same time.** src/races.tests runs a closing against each other write on its job, at 65 head starts each, and holds a booking up while its month becomes final. It runs a closing that rejects reports against a report, a weighing, a void and a stream of reports. It runs hand-overs and their voids against each other and against closings. It also runs thirteen kinds of write against the end of their token, and a dispatch and a new token against the dismissal of the manager behind them.
+- **Requests at the same time.** src/races.tests runs a closing against each other write on its job, at 65 head starts each, and two corrections against each other. It holds a booking and a correction up while their month becomes final. It runs a closing that rejects reports against a report, a weighing, a void and a stream of reports. It runs hand-overs and their voids against each other and against closings. It also runs fourteen kinds of write against the end of their token, and a dispatch and a new token against the dismissal of the manager behind them.
