@@ -109,22 +109,22 @@ Tokens from before makers were recorded keep working, and have no `token_made_by
 ## What's proved, and what's tested
 
 ### Proved
-The proofs start from the rows that a route has loaded, and end at the figures that it sends. They hold for any rows, unless a sum overflows, which fails the request.
+The proofs cover the arithmetic, for any weighings and closings. A sum that overflows fails the request.
+
+**They don't cover what goes into it or how the answer is sent.** Finding the right jobs and their rows, dating those rows in order, and picking the yarn and the price after a correction are tested, and partly checked by the database, as the next two sections say.
 
 - **A job's grams.** Each weighing that isn't voided counts once, and no other does. The dry grams sent equal those returned, held, recorded as waste and lost. What hasn't come back is held while the job is open, and lost once it's closed.
-- **Its charge** is its loss beyond the allowance, at its price. It never covers more fiber than is missing by the readings, with nothing rounded. So if only the moisture changed, it's zero.
-- **Oldest first.** A job lists its dispatches that aren't voided by `weighed_on`, and then by id. Nothing is set against one while any of an older one is out. Each adds up, and their `sent`, `held` and `lost` add up to the job's.
-- **A statement's grams.** A line's are those of the job's weighings that counted when the month ended, less those that counted when it began. The totals are the sums of the lines, and a job is only left off if all its figures are zero.
-- **Its amount due** is the charges of the closings that were booked in the month, less those of the closings that were reopened in it, each once and at its own amount. Only the workshop's own jobs count, and only their own rows.
-- **A statement depends only on its workshop's own past.** Its lines and totals are the same whatever other workshops' rows it's given, and whatever is booked, voided, closed or reopened with a later date. That's given each job's yarn and price. Finding the ones that it had when the month ended is only tested.
-- **A trail's grams.** `from_mill` + `surplus` = `to_mill` + `waste` + `held` + `lost` + `rounding`. Each of those is as the table above says, over the listed jobs' weighings that aren't voided. Finding those jobs, and which weighings are halves, is only tested.
-- **Its charge** is the sum of its jobs'. A job's is that of its closing in force, or zero if it's open.
-- **A return that the clerk hasn't confirmed** leaves its job with a surplus of at most a gram for each weighing. Fiber that really is out, by the readings with nothing rounded, never needs confirming. That the route asks is only tested.
-- **The date chosen for a booking** is never before the clock's, is after the last final statement, and is no later than it has to be, given the dates that it has to follow. That a hand-over and its void take the later of two jobs' dates is only tested.
+- **A job's charge** is its loss beyond the allowance, at the price that was picked. It never covers more fiber than is missing by the readings, with nothing rounded. So if only the moisture changed, it's zero.
+- **Oldest first.** A job lists its dispatches that aren't voided by `weighed_on`, and then by id. Nothing is set against one while any of an older one is out. Each one's grams have come back, or are held or lost, and the dispatches' `sent`, `held` and `lost` add up to the job's.
+- **A statement's grams.** Each job's line is the change in its grams from the start of the month to the end, and the totals are the sums of the lines. A job that was found is only left off if all its figures are zero. The search skips jobs that were closed for the whole month, and that it skips no others is only tested.
+- **A statement's amount due** is the charges of the closings that were booked in the month, less those of the closings that were reopened in it, each once and at its own amount. Only the workshop's own jobs count.
+- **A statement depends only on its workshop's own past.** No other workshop's weighing or closing changes its lines or totals. Nor does a weighing, void, closing or reopening that's booked after its month. That a later correction of a yarn or a price doesn't change them is only tested.
+- **A trail's grams.** `from_mill` + `surplus` = `to_mill` + `waste` + `held` + `lost` + `rounding`. Each of those is as the table above says, over the listed jobs' weighings that aren't voided. That the trail has all its jobs and hand-overs is only tested. The sum would hold even with one missing, since `rounding` would take up the difference.
+- **A trail's charge** is the sum of its jobs' charges. A closed job's is that of its closing in force, and an open job's is zero.
+- **The check for a return of more than is held** passes only a return that leaves the job's surplus at a gram or less for each weighing. It always passes fiber that really is out, by the readings with nothing rounded. That a return which fails it is refused without `accept_surplus` is only tested.
+- **An entry's `booked_on`** is the first day that's today or later, after the workshop's last final statement, and not before any date that the entry has to follow. Finding those dates, on both jobs for a hand-over or its void, is only tested.
 
-The proofs take each row's dates as given. That a job's weighings are dated in the order they were entered is only tested.
-
-When a job has a surplus, what's proved is the sum of `returned` and `waste`, and that neither is more than was weighed. How the surplus is split between them is only tested.
+When a job has a surplus, the sum of its `returned` and `waste` is proved, and that over the whole job neither is more than was weighed. How the surplus is split between them is only tested.
 
 ### Checked by the database, on every write
 - Nothing is booked, voided, closed, reopened or corrected with a date on or before a statement that was given out as final. That statement can't be made open again, and its workshop can't be renamed.
