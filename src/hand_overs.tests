@@ -1,15 +1,10 @@
 import keys
-import server/scenarios { Reply, day, move_clock }
+import server/scenarios { day, move_clock }
 import server/test_db
-import ./mill { admin, handing_to, reading, with_server }
+import ./mill { admin, conflict, handing_to, reading, with_server }
 
 with scenarios
 with Keys, keys.KeyChecks = mill.fake_keys()
-
-fn conflict(reply: Reply) -> Text {
-  expect reply.status() == 409
-  reply.text_at("code")
-}
 
 // ## Handing over
 
@@ -156,6 +151,27 @@ test "neither half is voided while either job is closed" {
     for id in [2, 3] { expect conflict(dyer.void(id)) == "job_closed" }
     for job in [dyer, winder] { expect not job.show().contains("voided_on") }
     expect mill.report_statuses() == ["weighed"]
+  })
+}
+
+test "a clerk has to confirm a void of either half that leaves the next job a surplus" {
+  with_server(() => {
+    first = mill.knitting_job()
+    next = first.another()
+    _ = first.dispatch(reading(1000))
+    _ = first.hand_to(next, reading(1000))
+    _ = next.bring_back("panels", reading(900))
+    _ = first.close()
+    for id in [2, 3] { expect conflict(first.void(id)) == "job_closed" }
+
+    _ = admin().post("/jobs/1/reopen", "")
+    for id in [2, 3] { expect conflict(first.void(id)) == "more_than_held" }
+    expect [first, next].map(job => job.show().int_at("balance.held")) == [0, 100]
+    expect mill.report_statuses() == ["weighed", "weighed"]
+
+    expect first.void(each(2, 3), mill.confirmed).status() == 200
+    expect first.show().int_at("balance.held") == 1000
+    expect next.show().int_at("balance.sent") == 0 and next.show().int_at("balance.surplus") == 900
   })
 }
 

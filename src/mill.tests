@@ -131,8 +131,16 @@ pub fn OpenJob.hand_to(self, next: OpenJob, body: Str, kind: Str = "processed_ya
   @bring_back(kind, handing_to(body, next.id))
 }
 
-pub fn OpenJob.void(self, weighing_id: Int) -> Reply {
-  @clerk.post("/weighings/{weighing_id}/void", "")
+pub const confirmed: Str = `{"accept_surplus":true}`
+
+pub fn OpenJob.void(self, weighing_id: Int, body: Str = "") -> Reply {
+  @clerk.post("/weighings/{weighing_id}/void", body)
+}
+
+// The code of a reply that has to be a 409.
+pub fn conflict(reply: Reply) -> Text {
+  expect reply.status() == 409
+  reply.text_at("code")
 }
 
 pub fn OpenJob.correct(self, body: Str) -> Reply { admin().post("/jobs/{@id}/correct", body) }
