@@ -55,7 +55,8 @@ data Slip {
 data Label { text: Text, earliest_month: Text = "", latest_month: Text = "" }
 
 // `cents` has what the job was charged in each month, less what it was credited. `history` has the
-// ids of the slips as they were after each step.
+// ids of the slips as they were after each step. `was_confirmed` says whether the clerk had to
+// accept a surplus in this step.
 data Paper {
   job: OpenJob,
   terms: Terms,
@@ -65,6 +66,7 @@ data Paper {
   charged: Int? = none,
   cents: Map<Text, Int> = Map(),
   history: List<List<Int>> = [[]],
+  was_confirmed: Bool = false,
 }
 
 fn Paper.is_open(self) -> Bool { @charged is none }
@@ -73,6 +75,9 @@ fn Paper.back(self) -> Int { @slips.sum(slip => slip.back) }
 fn Paper.waste(self) -> Int { @slips.filter(slip => slip.is_waste).sum(slip => slip.back) }
 fn Paper.missing(self) -> Int { max(@sent() - @back(), 0) }
 fn Paper.surplus(self) -> Int { max(@back() - @sent(), 0) }
+
+// The part of the surplus that rounding can't explain.
+fn Paper.odd_surplus(self) -> Int { max(@surplus() - @slips.size, 0) }
 
 fn Paper.held(self) -> Int {
   if @is_open() { @missing() } else { 0 }
@@ -119,14 +124,28 @@ fn Paper.send(edit self, parcel: Parcel) {
   })
 }
 
+// The clerk only accepts a surplus on this job once the service has asked.
+fn Paper.confirm_if_asked(edit self, send: fn(Bool) -> Reply) -> Reply {
+  reply = send(false)
+  if reply.status() != 409 or reply.text_at("code") != "more_than_held" { return reply }
+  @was_confirmed = true
+  send(true)
+}
+
+fn Paper.weigh(edit self, report_id: Int, body: Str) -> Reply {
+  @confirm_if_asked(is_accepted => {
+    admin().post("/reports/{report_id}/weigh", mill.accepting_surplus(body, is_accepted))
+  })
+}
+
 fn Paper.bring_back(edit self, kind: Back, parcel: Parcel) {
   if not @is_open() {
     expect @job.report(kind.name).status() == 409
     return
   }
 
-  body = mill.accepting_surplus(reading(parcel.net, decimal(parcel.moisture)))
-  id = @job.bring_back(kind.name, body).int_at("id")
+  report_id = @job.report(kind.name).int_at("id")
+  id = @weigh(report_id, reading(parcel.net, decimal(parcel.moisture))).int_at("id")
   back = (parcel.net * (10_000 - parcel.moisture) + 9999) / 10_000
   @slips.push(Slip { id, back, is_waste: kind is :waste })
 }
@@ -138,8 +157,8 @@ fn Paper.reject(self, report_id: Int) {
 fn hand_over(edit papers: [Paper; 3], from: Which, to: Which, parcel: Parcel) {
   if not papers[from].is_open() { return }
   report_id = papers[from].job.report("processed_yarn").int_at("id")
-  body = mill.accepting_surplus(reading(parcel.net, decimal(parcel.moisture)))
-  reply = admin().post("/reports/{report_id}/weigh", mill.handing_to(body, papers[to].job.id))
+  body = mill.handing_to(reading(parcel.net, decimal(parcel.moisture)), papers[to].job.id)
+  reply = papers[from].weigh(report_id, body)
   expect reply.status() == if from == to { 400 } else if papers[to].is_open() { 201 } else { 409 }
   if reply.status() != 201 { return papers[from].reject(report_id) }
 
@@ -161,7 +180,17 @@ fn void(edit papers: [Paper; 3], which: Which, from_last: Int) {
   var halves: List<(Which, Int)> = [(which, slip.id)]
   if slip.twin is some(twin) { halves.push(twin) }
 
-  reply = papers[which].job.void(slip.id)
+  // Only a job that loses a dispatch may need a confirmation.
+  named = papers[which].job
+  sent_to: Which? = if slip.back == 0 { which } else { slip.twin.map(((job, _)) => job) }
+  reply = if sent_to is some(job) {
+    papers[job].confirm_if_asked(is_accepted => {
+      named.void(slip.id, if is_accepted { mill.confirmed } else { "" })
+    })
+  } else {
+    named.void(slip.id)
+  }
+
   are_open = halves.all(((job, _)) => papers[job].is_open())
   expect reply.status() == if are_open { 200 } else { 409 }
   if not are_open { return }
@@ -236,6 +265,12 @@ fn Paper.check_page(self) {
     expect page.int_at("dispatches.{at}.held") + page.int_at("dispatches.{at}.lost")
       == slip.out - cleared
   }
+}
+
+// Whatever the step was, only a confirmation lets a surplus grow past rounding, and none is asked
+// for without one.
+fn Paper.check_surplus(self, odd_before: Int) {
+  expect if @was_confirmed { @odd_surplus() > 0 } else { @odd_surplus() <= odd_before }
 }
 
 fn Paper.handed_in(self) -> Int {
@@ -383,6 +418,7 @@ fn play(terms: [Terms; 3], steps: [(Which, Action)]) {
     ]
     var months: List<Text> = [this_month()], now = 0, issued = List<(Which, Text, Text)>()
     for (which, action) in steps {
+      odd_before = papers.map(paper => paper.odd_surplus())
       match action {
         :send(parcel) => papers[which].send(parcel)
         :bring_back(kind, parcel) => papers[which].bring_back(kind, parcel)
@@ -410,8 +446,10 @@ fn play(terms: [Terms; 3], steps: [(Which, Action)]) {
       }
 
       check_trail(papers[which].job.trail(), joined_to(papers, which))
-      for edit paper in papers {
+      for at, edit paper in papers {
         paper.check_page()
+        paper.check_surplus(odd_before[at])
+        paper.was_confirmed = false
         paper.history.push(paper.slips.map(slip => slip.id))
       }
     }
