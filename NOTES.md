@@ -19,6 +19,7 @@
 13. A workshop is never told which job its yarn came from or went to.
 14. A closing charges at the price that its job has at that moment, and a reopening credits exactly what was charged.
 15. A correction of a job's yarn or price changes no weight, and no other job.
+16. No return or void leaves a job with a larger surplus, beyond a gram for each weighing, unless a clerk or a manager confirms it.
 
 ## Other rules
 - A job is one process, on one yarn, at one workshop. Its workshop, its process and that process's allowance are fixed when it opens. No allowance is built in, so a manager sets one before a process's first job.
@@ -38,7 +39,8 @@
 - A report counts only once a clerk has weighed it, even if it's of waste. The workshop's own `reported_grams` is just for comparison.
 - A job can't close while a report is pending, and takes no new report while 500 are pending.
 - A closing ignores any body that doesn't give `reject_pending`, even one that isn't JSON. A null doesn't give it. A body that does may have no other field.
-- A return of more than is held needs `accept_surplus`, unless the job's whole surplus is then at most a gram for each of its weighings. Voiding a dispatch needs no such confirmation, even if it leaves a surplus.
+- A return of more than is held needs `accept_surplus`, unless the job's whole surplus is then at most a gram for each of its weighings.
+- A void with several faults is refused for the first of these: the body is bad, the weighing is unknown, a job is closed, it's already voided, or it leaves a surplus. A body that's just `null` or `false` is a bad one.
 - The oldest dispatch is the one with the earliest `weighed_on`, and then the one entered first. That date is the day of the entry unless the clerk gives an earlier one.
 - A statement goes by the day when something was entered, and not by `weighed_on`. It `is_final` five minutes after its month ends, and a month that hasn't begun has none.
 - The first `GET` of a finished month's statement, whoever sends it, saves that it's final, along with that workshop's earlier months. That goes by the server's clock, and can't be undone. The route has no `HEAD`.

@@ -56,7 +56,7 @@ Each takes a bearer token, apart from `GET /healthz`. A workshop sees only its o
 | `POST /jobs/:id/dispatches` | clerk | `gross_grams`, `packaging_grams`, `moisture_percent`, `weighed_on?` |
 | `POST /reports/:id/weigh` | clerk | The same, `accept_surplus?` and `to_job_id?` |
 | `POST /reports/:id/reject` | clerk | `reason` |
-| `POST /weighings/:id/void` | clerk | |
+| `POST /weighings/:id/void` | clerk | `accept_surplus?`, or no body |
 | `POST /jobs/:id/close` | clerk | `reject_pending?`, which only a manager may give |
 | `GET /jobs/:id/trail` | clerk | |
 | `POST /jobs/:id/reports` | workshop | `kind` (`panels`, `processed_yarn`, `leftover_yarn` or `waste`), `panel_count` for panels, `reported_grams?`, `note?` |
@@ -67,6 +67,12 @@ Each takes a bearer token, apart from `GET /healthz`. A workshop sees only its o
 | `GET /workshops/:id/statements/:month`, such as `2027-03` | workshop | |
 
 A long list has a `next`, to pass as `?after=`. A write that's repeated within a day with the same `Idempotency-Key` header is done once, apart from making a token. An error is `{"error": "…"}`, and a conflict also has a `code`. NOTES.md has the smaller rules.
+
+## Voiding a dispatch
+
+Voiding the wrong dispatch can hide a loss. So a void gets 409 `more_than_held`, and nothing is voided, if the dispatch's job would be left with a surplus of more than a gram for each of its weighings that still count. That includes a hand-over's dispatch, whichever half is named. Voiding any other return needs no confirmation.
+
+Enter the right dispatch first, or confirm the void with `{"accept_surplus": true}`. No body, `{}`, and an `accept_surplus` of false or null don't confirm it, and any other body gets 400.
 
 ## Correcting a job's yarn or price
 
@@ -122,6 +128,7 @@ The proofs cover the arithmetic, for any weighings and closings. A sum that over
 - **A trail's grams.** `from_mill` + `surplus` = `to_mill` + `waste` + `held` + `lost` + `rounding`. Each of those is as the table above says, over the listed jobs' weighings that aren't voided. That the trail has all its jobs and hand-overs is only tested. The sum would hold even with one missing, since `rounding` would take up the difference.
 - **A trail's charge** is the sum of its jobs' charges. A closed job's is that of its closing in force, and an open job's is zero.
 - **The check for a return of more than is held** passes only a return that leaves the job's surplus at a gram or less for each weighing. It always passes fiber that really is out, by the readings with nothing rounded. That a return which fails it is refused without `accept_surplus` is only tested.
+- **The check after a void of a dispatch** passes exactly when the job's surplus is a gram or less for each weighing that still counts. It always passes if no more fiber came back than went out, by the readings with nothing rounded. That it's made on the right job, and that a void which fails it is refused without `accept_surplus`, are only tested.
 - **An entry's `booked_on`** is the first day that's today or later, after the workshop's last final statement, and not before any date that the entry has to follow. Finding those dates, on both jobs for a hand-over or its void, is only tested.
 
 When a job has a surplus, the sum of its `returned` and `waste` is proved, and that over the whole job neither is more than was weighed. How the surplus is split between them is only tested.
@@ -139,10 +146,11 @@ When a job has a surplus, the sum of its `returned` and `waste` is proved, and t
 
 ### Only tested
 - **That the routes load and save the right rows,** turn a month into its days, and send what was worked out. src/paper.tests compares them with paper totals, for three jobs at two workshops, with any terms, hand-overs, corrections, crashes and a clock that goes back. It also checks the order of dispatches, each trail's jobs and figures, that `rounding` is at most a gram for each hand-over, and that each month ends with weighings that really counted together.
+- **That a surplus only grows past rounding when someone confirms it.** src/paper.tests checks that on each job after every step, of whatever kind.
 - **That a correction changes no weight and no other job,** and which yarn and price a page, a trail and each month's statement show. src/paper.tests checks those too.
 - **That a final statement doesn't change, from end to end.** Its figures are proved and its dates are checked, as above, but saving it as final before it's sent, and leaving out later corrections, are only tested.
 - **Who may see and do what.** src/main.tests tries each route as each role. It also compares all that a workshop is sent with and without another's weighings, closings, corrections and reports. The one leak that it found is in the ids (NOTES.md). It does the same with yarn that came from and went to different jobs.
 - **Who may make a token, and that the right maker is recorded.** src/tokens.tests has people add accounts and make and revoke tokens in any order, and checks which tokens work, and that nobody who's dismissed has kept one.
 - **That a manager can close any job, and which reports that rejects.** src/pending.tests compares them with a list, for three jobs at two workshops.
 - **Which return** is set against which dispatch, and which weighings and closings a statement's line lists.
-- **Requests at the same time.** src/races.tests runs a closing against each other write on its job, at 65 head starts each, and two corrections against each other. It holds a booking and a correction up while their month becomes final. It runs a closing that rejects reports against a report, a weighing, a void and a stream of reports. It runs hand-overs and their voids against each other and against closings. It also runs fourteen kinds of write against the end of their token, and a dispatch and a new token against the dismissal of the manager behind them.
+- **Requests at the same time.** src/races.tests runs a closing against each other write on its job, at 65 head starts each, two corrections against each other, and a void of a dispatch against another void and a return. It holds a booking and a correction up while their month becomes final. It runs a closing that rejects reports against a report, a weighing, a void and a stream of reports. It runs hand-overs and their voids against each other and against closings. It also runs fourteen kinds of write against the end of their token, and a dispatch and a new token against the dismissal of the manager behind them.

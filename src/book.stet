@@ -31,7 +31,7 @@ pub data EntryView { entry: Flat<Entry>, dry_grams: Int }
 pub EntryView is Json
 
 pub fn Entry.dry_grams(self) -> Size { @weighing.value.dry_grams() }
-fn Entry.is_dispatch(self) -> Bool { @weighing.value.kind is :dispatch }
+pub fn Entry.is_dispatch(self) -> Bool { @weighing.value.kind is :dispatch }
 pub fn Entry.view(self) -> EntryView { EntryView { entry: Flat(self), dry_grams: @dry_grams() } }
 
 // A closing names no workshop, so it can only be charged to its job's.
@@ -217,6 +217,18 @@ pub fn Book.has_room_for(self, back: Weighing) -> Bool {
   }
 
   open.surplus + back.dry_grams() <= open.held + rounding
+}
+
+// Whether the job's surplus, if it has one, could be rounding alone.
+pub fn Book.is_within_rounding(self) -> Bool {
+  spec weighed = @weighed(entry => entry.voided_on is none)
+  claim result == (weighed.surplus() <= @entries.count(entry => entry.voided_on is none))
+
+  // It always is if no more fiber came back than went out, by the readings with nothing rounded.
+  claim if @exact_fiber_missing() >= 0 { result }
+
+  proof rounding_adds_a_gram_each(@entries)
+  @balance().surplus <= @entries.count(entry => entry.voided_on is none)
 }
 
 // Returns what closing the job would charge.

@@ -184,7 +184,7 @@ test "a corrected moisture reaches both jobs, so a knitter who lost nothing pays
     expect conflict(knitter.void(3)) == "job_closed"
 
     _ = admin().post("/jobs/1/reopen", "")
-    expect knitter.void(3).status() == 200
+    expect knitter.void(3, mill.confirmed).status() == 200
     expect dyer.show().int_at("balance.held") == 86_000
     expect knitter.show().int_at("balance.sent") == 0
     expect knitter.show().int_at("balance.surplus") == 79_800

@@ -109,6 +109,30 @@ test "a closing and the rejection of the last report" {
   })
 }
 
+test "the voids of two dispatches, of which only one can be spared" {
+  with_server(() => {
+    expect race(
+      job => {
+        id = job.dispatch(reading(1000)).int_at("id")
+        _ = job.bring_back("panels", reading(900))
+        id
+      },
+      job => job.void(job.show().int_at("weighings.0.id")).status(),
+      (job, id) => job.void(id).status(),
+    ) == ["(200, 409) open lost 0 charged []", "(409, 200) open lost 0 charged []"]
+  })
+}
+
+test "a void of a dispatch, and a return that needs that dispatch" {
+  with_server(() => {
+    expect race(
+      job => job.report("panels").int_at("id"),
+      job => job.void(job.show().int_at("weighings.0.id")).status(),
+      (job, id) => job.clerk.post("/reports/{id}/weigh", reading(900)).status(),
+    ) == ["(200, 409) open lost 0 charged []", "(409, 201) open lost 0 charged []"]
+  })
+}
+
 test "a closing and a void" {
   with_server(() => {
     expect race(

@@ -106,7 +106,7 @@ test "a voided hand-over joins nothing, and a reopened closing charges nothing" 
 
     _ = admin().post("/jobs/3/reopen", "")
     expect dyer.trail().json_at("charge") == "0.00"
-    _ = knitter.void(3)
+    _ = knitter.void(3, mill.confirmed)
     for job in [dyer, knitter] {
       shown = job.trail()
       expect column(shown, "id") == [job.id]
