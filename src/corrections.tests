@@ -366,6 +366,46 @@ test "each month keeps the yarn and the price that it ended with, whether or not
   })
 }
 
+test "a job's page shows who changed its yarn or price, when, and from what" {
+  with_server(() => {
+    manager = mill.manager()
+    _ = admin().put("/processes/knitting", `{"allowance_percent":2}`)
+    (clerk, knitter) = (mill.clerk(), mill.workshop("Knitters").client)
+    new_job = `{"workshop_id":1,"process":"knitting","yarn":"nvy","price_per_dry_kg":150}`
+    for _ in 0..2 { _ = clerk.post("/jobs", new_job) }
+    _ = clerk.post("/jobs/1/dispatches", reading(1000))
+
+    expect admin().post("/jobs/1/correct", `{"price_per_dry_kg":15000}`).status() == 200
+    expect admin().post("/jobs/1/correct", `{}`).status() == 400
+    move_clock(day * 31)
+    for _ in 0..2 {
+      reply = manager.post("/jobs/1/correct", `{"yarn":"navy","price_per_dry_kg":150}`)
+      expect reply.status() == 200 and not reply.contains("corrections")
+    }
+
+    for reader in [clerk, knitter, manager] {
+      expect reader.get("/jobs/1").json_at("corrections")
+        == `[{"booked_on":"2027-03-01","booked_by":1,"old_yarn":"nvy",`
+          + `"old_price_per_dry_kg":150.00,"yarn":"nvy","price_per_dry_kg":15000.00},`
+          + `{"booked_on":"2027-04-01","booked_by":2,"old_yarn":"nvy",`
+          + `"old_price_per_dry_kg":15000.00,"yarn":"navy","price_per_dry_kg":150.00},`
+          + `{"booked_on":"2027-04-01","booked_by":2,"old_yarn":"navy",`
+          + `"old_price_per_dry_kg":150.00,"yarn":"navy","price_per_dry_kg":150.00}]`
+      expect reader.get("/jobs/2").json_at("corrections") == "[]"
+    }
+
+    for path in [
+      "/workshops/1/statements/2027-03",
+      "/workshops/1/statements/2027-04",
+      "/jobs/1/trail",
+      "/jobs",
+    ] {
+      shown = clerk.get(path)
+      expect shown.contains("price_per_dry_kg") and not shown.contains("corrections")
+    }
+  })
+}
+
 test "the database refuses a closing at any price but its job's latest" {
   with_server(() => {
     (job, other) = (mistyped_job(), open_mistyped("Others"))
