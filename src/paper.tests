@@ -247,9 +247,24 @@ fn Paper.check_grams(self, grams: fn(Str) -> Int) {
   expect @waste() - @surplus() <= grams("waste") <= @waste()
 }
 
+// They lead from the yarn and the price that the job opened with to those that it has now.
+fn Paper.check_corrections(self, page: Reply) {
+  expect page.int_at("corrections.size") == @labels.size - 1
+  for at, label in @labels[1..] {
+    path = "corrections.{at}"
+    expect ["{path}.old_", "{path}."].map(side => {
+      "{page.text_at("{side}yarn")} at {page.json_at("{side}price_per_dry_kg")}"
+    }) == [@labels[at].text, label.text]
+
+    expect label.earliest_month <= month_at(page, "{path}.booked_on") <= label.latest_month
+    expect page.int_at("{path}.booked_by") == 1
+  }
+}
+
 fn Paper.check_page(self) {
   page = @job.show()
   expect label_at(page) == @label()
+  @check_corrections(page)
   @check_grams(name => page.int_at("balance.{name}"))
   expect page.int_at("balance.held") == @held()
   if @is_open() {
