@@ -20,11 +20,12 @@
 14. A closing charges at the price that its job has at that moment, and a reopening credits exactly what was charged.
 15. A correction of a job's yarn or price changes no weight, and no other job.
 16. No return or void leaves a job with a larger surplus, beyond a gram for each weighing, unless a clerk or a manager confirms it.
+17. A job's page shows every change to its yarn and price, from those that it opened with to those that it has now.
 
 ## Other rules
 - A job is one process, on one yarn, at one workshop. Its workshop, its process and that process's allowance are fixed when it opens. No allowance is built in, so a manager sets one before a process's first job.
 - A manager may correct an open job's yarn or price, any number of times. The new price is for the whole job, and earlier closings keep their figures.
-- A statement shows each job's yarn and price as they were when its month ended. A correction alone doesn't put a job on a statement, and isn't listed there or on the job's page.
+- A statement shows each job's yarn and price as they were when its month ended. A correction alone doesn't put a job on a statement, and isn't listed there.
 - A correction with several faults is refused for the first of these: the caller isn't a manager, the body is bad or empty, the job is unknown, or it's closed.
 - Weights are whole grams, up to ten tonnes a weighing. Percentages and money have two decimal places. There's one currency, and a price is at most 10,000,000 a kilogram.
 - A reading is moisture content: water as a share of the weight without packaging.

@@ -62,7 +62,7 @@ Each takes a bearer token, apart from `GET /healthz`. A workshop sees only its o
 | `POST /jobs/:id/reports` | workshop | `kind` (`panels`, `processed_yarn`, `leftover_yarn` or `waste`), `panel_count` for panels, `reported_grams?`, `note?` |
 | `GET /workshops`, `GET /processes` | workshop | |
 | `GET /jobs` | workshop | `workshop_id?`, `status?` (`open` or `closed`) |
-| `GET /jobs/:id`, with its balance, each dispatch's returns and what closing would charge | workshop | |
+| `GET /jobs/:id`, with its balance, each dispatch's returns, its corrections and what closing would charge | workshop | |
 | `GET /reports` | workshop | `job_id?`, `status?` (`pending`, `weighed` or `rejected`) |
 | `GET /workshops/:id/statements/:month`, such as `2027-03` | workshop | |
 
@@ -79,6 +79,8 @@ Enter the right dispatch first, or confirm the void with `{"accept_surplus": tru
 A manager sends the right `yarn`, `price_per_dry_kg` or both to `POST /jobs/:id/correct`, and the reply is the job. One that's left out or null stays as it is, and any other field gets 400. A closed job gets `job_closed`, so reopen it first, which credits what it was charged.
 
 The new price is for the whole job, including yarn that was sent before. Earlier closings keep their figures. The new values are on this month's statement and later ones, and **a month that's already over keeps the old ones.**
+
+A job's page lists its `corrections`, oldest first, for its workshop too. Each has `booked_on`, `booked_by`, `old_yarn`, `old_price_per_dry_kg`, `yarn` and `price_per_dry_kg`, and is listed even if it changed nothing.
 
 ## Handing yarn to the next job
 
@@ -147,7 +149,7 @@ When a job has a surplus, the sum of its `returned` and `waste` is proved, and t
 ### Only tested
 - **That the routes load and save the right rows,** turn a month into its days, and send what was worked out. src/paper.tests compares them with paper totals, for three jobs at two workshops, with any terms, hand-overs, corrections, crashes and a clock that goes back. It also checks the order of dispatches, each trail's jobs and figures, that `rounding` is at most a gram for each hand-over, and that each month ends with weighings that really counted together.
 - **That a surplus only grows past rounding when someone confirms it.** src/paper.tests checks that on each job after every step, of whatever kind.
-- **That a correction changes no weight and no other job,** and which yarn and price a page, a trail and each month's statement show. src/paper.tests checks those too.
+- **That a correction changes no weight and no other job,** that its job's page lists it with the right old values, and which yarn and price a page, a trail and each month's statement show. src/paper.tests checks those too.
 - **That a final statement doesn't change, from end to end.** Its figures are proved and its dates are checked, as above, but saving it as final before it's sent, and leaving out later corrections, are only tested.
 - **Who may see and do what.** src/main.tests tries each route as each role. It also compares all that a workshop is sent with and without another's weighings, closings, corrections and reports. The one leak that it found is in the ids (NOTES.md). It does the same with yarn that came from and went to different jobs.
 - **Who may make a token, and that the right maker is recorded.** src/tokens.tests has people add accounts and make and revoke tokens in any order, and checks which tokens work, and that nobody who's dismissed has kept one.

@@ -167,6 +167,33 @@ fn open_job(clerk: Clerk, edit tx: Tx, new: NewJob) -> Created<Job> {
     """)))
 }
 
+data CorrectionView {
+  booked_on: Date,
+  booked_by: Int,
+  old_yarn: Text,
+  old_price_per_dry_kg: Price,
+  yarn: Text,
+  price_per_dry_kg: Price,
+}
+
+CorrectionView is Json
+CorrectionView is Row
+
+// Oldest first. A correction's row has only its new values, so the old ones are those of the one
+// before it, or else those that the job opened with.
+fn load_corrections(edit tx: Tx, user: User, job: Job) -> List<CorrectionView> {
+  tx.all<CorrectionView>("""
+    select booked_on, booked_by, correction.yarn, correction.price_per_dry_kg,
+      coalesce(lag(correction.yarn) over in_order, job.yarn) as old_yarn,
+      coalesce(lag(correction.price_per_dry_kg) over in_order, job.price_per_dry_kg)
+        as old_price_per_dry_kg
+    from {access.visible_corrections(user)} join {access.visible_jobs(user)} on job.id = job_id
+    where job_id = {job.id}
+    window in_order as (order by booked_on, correction.id)
+    order by booked_on, correction.id
+    """)
+}
+
 data JobDetail is Json {
   job: Flat<Job>,
   status: Status,
@@ -175,6 +202,7 @@ data JobDetail is Json {
   dispatches: List<DispatchView>,
   weighings: List<LinkedEntry>,
   closings: List<Closing>,
+  corrections: List<CorrectionView>,
 }
 
 fn show_job(user: User, edit tx: Tx, id: Int) -> JobDetail {
@@ -188,5 +216,6 @@ fn show_job(user: User, edit tx: Tx, id: Int) -> JobDetail {
     dispatches: booked.dispatches(),
     weighings: hand_overs.link_entries(edit tx, user, id, booked.entries),
     closings: booked.closings,
+    corrections: load_corrections(edit tx, user, job),
   }
 }

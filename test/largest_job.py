@@ -97,6 +97,8 @@ def correct_long_job():
 
     job = call("POST", "/jobs/1/correct", {"price_per_dry_kg": MAX_PRICE // 2})
     assert job["yarn"] == "毛" * 200 and call("GET", "/jobs")["items"] == [job]
+    changes = [(one["old_price_per_dry_kg"], one["price_per_dry_kg"]) for one in call("GET", "/jobs/1")["corrections"]]
+    assert changes == [(MAX_PRICE, MAX_PRICE)] * CORRECTIONS + [(MAX_PRICE, MAX_PRICE // 2)]
 
     closing = call("POST", "/jobs/1/close")
     assert closing["charge"] == charged / 2
