@@ -5,52 +5,17 @@ Then has four managers correct it at once, many times over.
 Then closes a job over all the reports that it can have, and dismisses a manager who made many tokens.
 Last, hands yarn along a trail of 1,000 jobs, and cuts that in two.
 """
-import json
-import os
-import subprocess
 import time
-import urllib.error
-import urllib.request
 from concurrent.futures import ThreadPoolExecutor
-from decimal import Decimal
 
-TOKEN = "the-admin-token-for-this-script"
+from served import TOKEN, call, send, serving
+
 MAX_GRAMS = MAX_PRICE = 10_000_000
 MAX_PENDING = 500
 DISPATCHES = 1500
 CORRECTIONS = 1000
 TOKENS = 300
 TRAIL_JOBS = 1000
-
-
-def send(method, path, body=None, token=TOKEN):
-    request = urllib.request.Request(
-        os.environ["URL"] + path,
-        method=method,
-        data=None if body is None else json.dumps(body).encode(),
-        headers={"Authorization": f"Bearer {token}", "Content-Type": "application/json"},
-    )
-    try:
-        reply = urllib.request.urlopen(request, timeout=60)
-    except urllib.error.HTTPError as refusal:
-        reply = refusal
-    text = reply.read()
-    return reply.status, json.loads(text or "null", parse_float=Decimal)
-
-
-def call(method, path, body=None, status=200, token=TOKEN):
-    actual, reply = send(method, path, body, token)
-    assert actual == status, (method, path, actual, reply)
-    return reply
-
-
-def wait_until_up():
-    for _ in range(600):
-        try:
-            return call("GET", "/processes")
-        except urllib.error.URLError:
-            time.sleep(0.1)
-    raise SystemExit("the server didn't start")
 
 
 def run_job():
@@ -162,16 +127,10 @@ def follow_long_trail():
         assert [leg["id"] for leg in call("GET", f"/jobs/{part[-1]}/trail")["jobs"]] == part
 
 
-with open("server.log", "w") as log:
-    server = subprocess.Popen([os.environ["PROGRAM"]], env={**os.environ, "ADMIN_TOKEN": TOKEN}, stderr=log)
-try:
-    wait_until_up()
+with serving():
     run_job()
     correct_long_job()
     close_over_reports(MAX_PENDING)
     close_over_reports(1)
     dismiss_manager()
     follow_long_trail()
-finally:
-    server.terminate()
-    server.wait()
