@@ -122,7 +122,9 @@ def follow_long_trail():
     )
 
     middle = TRAIL_JOBS // 2
-    call("POST", f"/weighings/{returns[middle - 1]['id']}/void")
+    void = f"/weighings/{returns[middle - 1]['id']}/void"
+    assert call("POST", void, None, 409)["code"] == "more_than_held"
+    call("POST", void, {"accept_surplus": True})
     for part in ids[:middle], ids[middle:]:
         assert [leg["id"] for leg in call("GET", f"/jobs/{part[-1]}/trail")["jobs"]] == part
 
