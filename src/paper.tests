@@ -3,8 +3,11 @@
 import json
 import keys
 import random
+import sql
 import time
+import server/db
 import server/scenarios { Reply, day, kill, move_clock, start }
+import server/test_db
 import ./mill { OpenJob, admin, reading, with_server }
 
 with scenarios
@@ -419,6 +422,44 @@ fn check_workshop(papers: [Paper], months: [Text]) {
     == papers.sum(paper => paper.charged else 0)
 }
 
+// Gives each row that was booked after the month a date that the server can't read, and likewise a
+// process to each job that has no other rows.
+fn spoil_work_after(month: Str) {
+  with db.Pool = db.new_pool(), db.Db = test_db.of_scene() {
+    db.transaction(tx => {
+      tables: List<Sql> = ["weighing", "closing", "correction"]
+      for table in tables {
+        tx.execute(db.unchecked("alter table {table} disable trigger user"))
+        tx.execute(
+          db.unchecked(
+            "update {table} set booked_on = 'infinity' where to_char(booked_on, 'YYYY-MM') > {month}"
+          )
+        )
+      }
+
+      tx.execute(db.unchecked("alter table job disable trigger user"))
+      tx.execute(db.unchecked("""
+        update job set process = 'spoiled' where id not in (
+          select job_id from weighing where isfinite(booked_on)
+          union select job_id from closing where isfinite(booked_on))
+        """))
+    })
+  }
+}
+
+// However much later work there is, it can't stop a statement that loads none of it. This leaves
+// the database useless.
+fn check_later_work_is_unread(workshop_jobs: [OpenJob], months: [Text]) {
+  for month in reverse months {
+    bodies = workshop_jobs.map(job => job.statement(month).body)
+    spoil_work_after(month)
+    for at, job in workshop_jobs {
+      again = job.statement(month)
+      expect again.status() == 200 and again.body == bodies[at]
+    }
+  }
+}
+
 // ## The tests
 
 fn this_month() -> Text { "{time.date(Clock.now()).year_month()}" }
@@ -473,6 +514,7 @@ fn play(terms: [Terms; 3], steps: [(Which, Action)]) {
     move_clock(day * 31 * (months.size - 1 - now))
     check_workshop(papers[..2], months)
     check_workshop(papers[2..], months)
+    check_later_work_is_unread([dyers, others], months)
   })
 }
 
