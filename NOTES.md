@@ -21,6 +21,7 @@
 15. A correction of a job's yarn or price changes no weight, and no other job.
 16. No return or void leaves a job with a larger surplus, beyond a gram for each weighing, unless a clerk or a manager confirms it.
 17. A job's page shows every change to its yarn and price, from those that it opened with to those that it has now.
+18. Later work never changes a finished month's statement, or stops it from being read.
 
 ## Other rules
 - A job is one process, on one yarn, at one workshop. Its workshop, its process and that process's allowance are fixed when it opens. No allowance is built in, so a manager sets one before a process's first job.
@@ -51,6 +52,6 @@
 - Reopening a job turns its loss back into yarn held, and credits its charge. A void or a reopening is on the statement of the month when it's made, so a figure there may be negative.
 - Jobs, reports and weighings are numbered across the whole mill, so the gaps in a workshop's own ids tell how many the others have, though not whose or what.
 - `GET /healthz` says that the server is up, even if the database isn't.
-- A job's page and a statement aren't paged. They work with 100,000 weighings, and fail with 500 or 507 at 400,000. Nor is a trail, which works with 1,000 jobs that have a million weighings between them.
+- A job's page and a statement aren't paged. They work with 100,000 weighings, and fail with 500 or 507 at 400,000. A statement counts those of its jobs that were booked by the end of its month, and no later ones. A trail isn't paged either, and works with 1,000 jobs that have a million weighings between them.
 - One account's writes take turns, apart from the admin's, and revoking its token waits for the one that's under way.
 - Any manager may revoke any token but the admin's, including their own or another manager's. Making the admin's token gets 409 for the admin, and 403 for other managers.

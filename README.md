@@ -124,7 +124,7 @@ The proofs cover the arithmetic, for any weighings and closings. A sum that over
 - **A job's grams.** Each weighing that isn't voided counts once, and no other does. The dry grams sent equal those returned, held, recorded as waste and lost. What hasn't come back is held while the job is open, and lost once it's closed.
 - **A job's charge** is its loss beyond the allowance, at the price that was picked. It never covers more fiber than is missing by the readings, with nothing rounded. So if only the moisture changed, it's zero.
 - **Oldest first.** A job lists its dispatches that aren't voided by `weighed_on`, and then by id. Nothing is set against one while any of an older one is out. Each one's grams have come back, or are held or lost, and the dispatches' `sent`, `held` and `lost` add up to the job's.
-- **A statement's grams.** Each job's line is the change in its grams from the start of the month to the end, and the totals are the sums of the lines. A job that was found is only left off if all its figures are zero. The search skips jobs that were closed for the whole month, and that it skips no others is only tested.
+- **A statement's grams.** Each job's line is the change in its grams from the start of the month to the end, and the totals are the sums of the lines. A job that was found is only left off if all its figures are zero. The search skips jobs that were closed for the whole month or had nothing booked by its end, and that it skips no others is only tested.
 - **A statement's amount due** is the charges of the closings that were booked in the month, less those of the closings that were reopened in it, each once and at its own amount. Only the workshop's own jobs count.
 - **A statement depends only on its workshop's own past.** No other workshop's weighing or closing changes its lines or totals. Nor does a weighing, void, closing or reopening that's booked after its month. That a later correction of a yarn or a price doesn't change them is only tested.
 - **A trail's grams.** `from_mill` + `surplus` = `to_mill` + `waste` + `held` + `lost` + `rounding`. Each of those is as the table above says, over the listed jobs' weighings that aren't voided. That the trail has all its jobs and hand-overs is only tested. The sum would hold even with one missing, since `rounding` would take up the difference.
@@ -151,6 +151,7 @@ When a job has a surplus, the sum of its `returned` and `waste` is proved, and t
 - **That a surplus only grows past rounding when someone confirms it.** src/paper.tests checks that on each job after every step, of whatever kind.
 - **That a correction changes no weight and no other job,** that its job's page lists it with the right old values, and which yarn and price a page, a trail and each month's statement show. src/paper.tests checks those too.
 - **That a final statement doesn't change, from end to end.** Its figures are proved and its dates are checked, as above, but saving it as final before it's sent, and leaving out later corrections, are only tested.
+- **That later work can't stop a statement from being read.** src/paper.tests makes all later rows unreadable, and reads each month again. test/later_work.py reads one after 900,000 later weighings.
 - **Who may see and do what.** src/main.tests tries each route as each role. It also compares all that a workshop is sent with and without another's weighings, closings, corrections and reports. The one leak that it found is in the ids (NOTES.md). It does the same with yarn that came from and went to different jobs.
 - **Who may make a token, and that the right maker is recorded.** src/tokens.tests has people add accounts and make and revoke tokens in any order, and checks which tokens work, and that nobody who's dismissed has kept one.
 - **That a manager can close any job, and which reports that rejects.** src/pending.tests compares them with a list, for three jobs at two workshops.

@@ -449,5 +449,12 @@ pub Migrations is db.Schema {
           for each row execute function book_in_open_month('booked_on')
         """,
     ),
+
+    // A statement finds its own weighings without passing over later ones.
+    db.step(
+      "index_weighing_by_day",
+      "create index concurrently if not exists weighing_by_job_and_day on weighing (job_id, booked_on)",
+    ),
+    db.step("drop_weighing_by_job", "drop index concurrently if exists weighing_by_job"),
   ]
 }

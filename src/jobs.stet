@@ -117,16 +117,19 @@ pub fn load_book(edit tx: Tx, user: User, job: Job) -> Book {
   books.swap_remove(job.id.value) else Book {}
 }
 
-pub fn load_bookings(edit tx: Tx, user: User, wanted: [Job]) -> Bookings {
+// Leaves out what was booked on `until` or later.
+pub fn load_bookings(edit tx: Tx, user: User, wanted: [Job], until: Date? = none) -> Bookings {
   ids = wanted.map(job => job.id.value)
-  entries = tx.all<Entry>(
-    "select * from {access.visible_weighings(user)} where job_id = any({ids}) order by id"
-  )
-  closings = tx.all<Closing>(
-    "select * from {access.visible_closings(user)} where job_id = any({ids}) order by id"
-  )
+  var weighings = access.visible_weighings(user), closings = access.visible_closings(user)
+  if until is some(day) {
+    weighings = weighings.where("booked_on < {day}")
+    closings = closings.where("booked_on < {day}")
+  }
 
-  Bookings { entries, closings }
+  Bookings {
+    entries: tx.all<Entry>("select * from {weighings} where job_id = any({ids}) order by id"),
+    closings: tx.all<Closing>("select * from {closings} where job_id = any({ids}) order by id"),
+  }
 }
 
 pub type Status = open | closed

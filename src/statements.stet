@@ -52,12 +52,13 @@ fn load_statement(edit tx: Tx, user: User, id: Int, month: YearMonth, is_final: 
   days = Period { start: month.first_day(), end: next_month.first_day() }
 
   unsettled = unsettled_jobs(edit tx, user, workshop, days)
-  figures = Figures.of(id, unsettled, jobs.load_bookings(edit tx, user, unsettled), days)
-  Statement { workshop, month, is_final, figures: Flat(figures) }
+  rows = jobs.load_bookings(edit tx, user, unsettled, until: days.end)
+  Statement { workshop, month, is_final, figures: Flat(Figures.of(id, unsettled, rows, days)) }
 }
 
-// Leaves out jobs that were closed for the whole period, so that old years aren't read again. A
-// later correction doesn't show, or it would change a final statement.
+// Leaves out jobs that were closed for the whole period, and those that had nothing booked by its
+// end, so that neither old years nor later ones are read. A later correction doesn't show, or it
+// would change a final statement.
 fn unsettled_jobs(edit tx: Tx, user: User, workshop: Workshop, days: Period) -> List<Job> {
   tx.all<Job>("""
     select * from {jobs.before(user, days.end)}
@@ -65,6 +66,10 @@ fn unsettled_jobs(edit tx: Tx, user: User, workshop: Workshop, days: Period) -> 
       select 1 from {access.visible_closings(user)}
       where closing.job_id = job.id and closing.booked_on < {days.start}
         and (closing.reopened_on is null or closing.reopened_on >= {days.end}))
+      and {days.end} > least(
+        (select booked_on from {access.visible_weighings(user)}
+         where weighing.job_id = job.id order by booked_on limit 1),
+        (select min(booked_on) from {access.visible_closings(user)} where closing.job_id = job.id))
     order by id
     """)
 }
