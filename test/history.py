@@ -16,10 +16,11 @@ def sql(statements):
 
 def start():
     """Empties the mill, and stops the database from checking each row, which takes minutes."""
+    assert sql("select id from workshop where name <> 'A script''s'") == "", "this database is in use"
     sql("""
         select format('alter table %s drop constraint %I', conrelid::regclass, conname)
         from pg_constraint where contype = 'f' \\gexec
-        insert into workshop (id, name) values (1, 'Knitters') on conflict (id) do nothing
+        insert into workshop (id, name) values (1, 'A script''s') on conflict (id) do nothing
         """)
     for table in TABLES:
         sql(f"alter table {table} disable trigger user")
@@ -53,4 +54,27 @@ def close(jobs, count, day="2017-01-01"):
         insert into closing (job_id, lost_grams, allowed_grams, excess_grams, charge, booked_on, booked_by)
         select job_id, 1000 * {count}, 20 * {count}, 980 * {count}, 147 * {count}, '{day}', 1
         from unnest(array{list(jobs)}) job_id
+        """)
+
+
+def hand_over(pairs, count, day="2017-01-01"):
+    """Hands 1 g from the first job of each pair to the second, `count` times."""
+    sources, targets = map(list, zip(*pairs))
+    sql(f"""
+        create temporary table tie as
+        select nextval('report_id_seq') as report_id, nextval('weighing_id_seq') as return_id,
+          nextval('weighing_id_seq') as dispatch_id, from_job_id, to_job_id
+        from generate_series(1, {count}), unnest(array{sources}, array{targets}) pair (from_job_id, to_job_id);
+
+        insert into report (id, job_id, kind, reported_on, reported_by, status)
+        select report_id, from_job_id, 'processed_yarn', '{day}', 1, 'weighed' from tie;
+
+        insert into weighing
+          (id, job_id, report_id, kind, gross_grams, packaging_grams, moisture_percent, weighed_on, booked_on, booked_by)
+        select half.*, 1, 0, 0, '{day}', '{day}', 1
+        from tie, lateral (values
+          (return_id, from_job_id, report_id, 'processed_yarn'), (dispatch_id, to_job_id, null, 'dispatch')) half;
+
+        insert into hand_over (return_id, dispatch_id, from_job_id, to_job_id)
+        select return_id, dispatch_id, from_job_id, to_job_id from tie
         """)
