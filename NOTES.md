@@ -52,6 +52,6 @@
 - Reopening a job turns its loss back into yarn held, and credits its charge. A void or a reopening is on the statement of the month when it's made, so a figure there may be negative.
 - Jobs, reports and weighings are numbered across the whole mill, so the gaps in a workshop's own ids tell how many the others have, though not whose or what.
 - `GET /healthz` says that the server is up, even if the database isn't.
-- A job's page and a statement aren't paged. They work with 100,000 weighings, and fail with 500 or 507 at 400,000. A statement counts those of its jobs that were booked by the end of its month, and no later ones. A trail isn't paged either, and works with 1,000 jobs that have a million weighings between them.
+- A job's page and a statement aren't paged. They work with 100,000 weighings, and fail with 500 or 507 at 400,000. A statement counts those of its jobs that were booked by the end of its month, and no later ones. A trail isn't paged either, and works with 1,000 jobs that have a million weighings between them, even if one job has nearly all.
 - One account's writes take turns, apart from the admin's, and revoking its token waits for the one that's under way.
 - Any manager may revoke any token but the admin's, including their own or another manager's. Making the admin's token gets 409 for the admin, and 403 for other managers.

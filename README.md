@@ -127,7 +127,7 @@ The proofs cover the arithmetic, for any weighings and closings. A sum that over
 - **A statement's grams.** Each job's line is the change in its grams from the start of the month to the end, and the totals are the sums of the lines. A job that was found is only left off if all its figures are zero. The search skips jobs that were closed for the whole month or had nothing booked by its end, and that it skips no others is only tested.
 - **A statement's amount due** is the charges of the closings that were booked in the month, less those of the closings that were reopened in it, each once and at its own amount. Only the workshop's own jobs count.
 - **A statement depends only on its workshop's own past.** No other workshop's weighing or closing changes its lines or totals. Nor does a weighing, void, closing or reopening that's booked after its month. That a later correction of a yarn or a price doesn't change them is only tested.
-- **A trail's grams.** `from_mill` + `surplus` = `to_mill` + `waste` + `held` + `lost` + `rounding`. Each of those is as the table above says, over the listed jobs' weighings that aren't voided. That the trail has all its jobs and hand-overs is only tested. The sum would hold even with one missing, since `rounding` would take up the difference.
+- **A trail's grams.** `from_mill` + `surplus` = `to_mill` + `waste` + `held` + `lost` + `rounding`. Each of those is as the table above says, over the listed jobs' weighings that aren't voided. Each job's `balance` is the one that its page works out from the same rows. That those arrive oldest first is checked on every call, and that the trail has all its jobs, weighings and hand-overs is only tested. The sum would hold even with one missing, since `rounding` would take up the difference.
 - **A trail's charge** is the sum of its jobs' charges. A closed job's is that of its closing in force, and an open job's is zero.
 - **The check for a return of more than is held** passes only a return that leaves the job's surplus at a gram or less for each weighing. It always passes fiber that really is out, by the readings with nothing rounded. That a return which fails it is refused without `accept_surplus` is only tested.
 - **The check after a void of a dispatch** passes exactly when the job's surplus is a gram or less for each weighing that still counts. It always passes if no more fiber came back than went out, by the readings with nothing rounded. That it's made on the right job, and that a void which fails it is refused without `accept_surplus`, are only tested.

@@ -40,7 +40,8 @@ with serving():
         dispatches = (WEIGHINGS - 2 * len(pairs) * times) // len(supplied)
         history.start()
         history.open_jobs(len(JOBS))
-        history.dispatch(supplied, dispatches)
+        history.dispatch(supplied, dispatches // 2, "2017-01-02")
+        history.dispatch(supplied, dispatches - dispatches // 2, "2017-01-01")  # Older, though entered later.
         history.hand_over(pairs, times)
 
         # Postgres plans by what it knows of the rows, and at first that's the last shape's.

@@ -456,5 +456,11 @@ pub Migrations is db.Schema {
       "create index concurrently if not exists weighing_by_job_and_day on weighing (job_id, booked_on)",
     ),
     db.step("drop_weighing_by_job", "drop index concurrently if exists weighing_by_job"),
+
+    // A trail reads a long job in parts, oldest first.
+    db.step(
+      "index_weighing_by_age",
+      "create index concurrently if not exists weighing_by_job_and_age on weighing (job_id, weighed_on, id)",
+    ),
   ]
 }

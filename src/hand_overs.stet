@@ -41,11 +41,11 @@ pub fn find_other_half(edit tx: Tx, clerk: Clerk, entry: Entry) -> Entry? {
   row.required(tx.find<Entry>(access.visible_weighings(clerk.user), id))
 }
 
-// Maps the id of each half of these jobs' hand-overs to its other half, even if they're voided.
-pub fn other_halves(edit tx: Tx, clerk: Clerk, job_ids: [Int]) -> Map<Int, Half> {
+// Maps the id of each half of this job's hand-overs to its other half, even if they're voided.
+fn other_halves(edit tx: Tx, clerk: Clerk, job_id: Int) -> Map<Int, Half> {
   found = tx.all<HandOver>("""
     select * from {access.hand_overs(clerk)}
-    where from_job_id = any({job_ids}) or to_job_id = any({job_ids})
+    where from_job_id = {job_id} or to_job_id = {job_id}
     """)
 
   var halves = Map<Int, Half>()
@@ -59,6 +59,6 @@ pub fn other_halves(edit tx: Tx, clerk: Clerk, job_ids: [Int]) -> Map<Int, Half>
 
 // Returns a job's entries as this user may see them.
 pub fn link_entries(edit tx: Tx, user: User, job_id: Int, entries: [Entry]) -> List<LinkedEntry> {
-  halves = user.as_clerk().map(clerk => other_halves(edit tx, clerk, [job_id])) else Map()
+  halves = user.as_clerk().map(clerk => other_halves(edit tx, clerk, job_id)) else Map()
   entries.map(entry => LinkedEntry { entry: Flat(entry.view()), hand_over: halves.get(entry.id) })
 }

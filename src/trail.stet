@@ -1,11 +1,13 @@
 // What a trail says, given its jobs' rows. trails.stet finds and loads those.
 import format { Flat }
 import json { Json }
+import sql { Row }
+import time { Date }
 import ./balance { Balance }
-import ./book { Book }
-import ./hand_overs { Half }
+import ./book { Book, Closing, Entry }
 import ./jobs { Job, Status }
 import ./settlement { Money }
+import ./weighing { Weighing }
 
 // Dry grams. `to_mill` and `waste` are as weighed, with no surplus taken out. `rounding` is what
 // was handed on less what was handed in, so it's only small once a whole trail is added up.
@@ -45,17 +47,76 @@ pub data Leg {
 
 pub Leg is Json { skip tally }
 
-// The keys of `halves` are the ids of the weighings that are halves of hand-overs.
-pub fn Leg.of(job: Job, booked: Book, halves: Map<Int, Half>) -> Leg {
+// `is_half` says whether it's half of a hand-over.
+pub data TrailEntry { entry: Flat<Entry>, is_half: Bool }
+pub TrailEntry is Row
+
+// What a leg needs of a job's entries, which may not all fit in memory. Only the readings of those
+// that count are kept, oldest first.
+pub type Count {
+  counted: ProofOnly<List<TrailEntry>> = proof_only([]),
+  newest: Age? = none,
+  weighings: List<Weighing> = [],
+  from_mill: Int = 0,
+  handed_in: Int = 0,
+  to_mill: Int = 0,
+  handed_on: Int = 0,
+  waste: Int = 0,
+}
+  claim @weighings == @counted.map(one => one.entry.value.weighing.value)
+  claim book.all_count_in_order(@counted.map(one => one.entry.value))
+  claim @newest == @counted.last().map(one => age(one.entry.value))
+
+  // Each counts once, either as handed over or as the mill's.
+  claim @handed_in == @handed(one => one.grams_sent())
+  claim @handed_on == @handed(one => one.grams_of_goods())
+  claim @from_mill + @handed_in == balance.grams_sent(@weighings)
+  claim @to_mill + @handed_on == balance.grams_of_goods(@weighings)
+  claim @waste == balance.grams_of_waste(@weighings)
+
+spec fn Count.handed(self, grams: fn(Weighing) -> Int) -> Int {
+  @counted.sum(one => if one.is_half { grams(one.entry.value.weighing.value) } else { 0 })
+}
+
+type Age = (Date, Int)
+
+fn age(entry: Entry) -> Age { (entry.weighed_on, entry.id) }
+
+pub fn Count.new() -> Count {
+  claim result.counted == []
+
+  Count {}
+}
+
+// Entries have to be added oldest first.
+pub fn Count.add(edit self, next: TrailEntry) {
+  require not (@newest is some(newest) and age(next.entry.value) <= newest)
+  claim @counted
+    == if next.entry.value.voided_on is none { old @counted + [next] } else { old @counted }
+
+  entry = next.entry.value
+  if entry.voided_on is not none { return }
+
+  @counted = proof_only(@counted + [next])
+  @newest = age(entry)
+  @weighings.push(entry.weighing.value)
+  grams = entry.dry_grams()
+  match entry.weighing.value.kind {
+    :dispatch => if next.is_half { @handed_in += grams } else { @from_mill += grams }
+    :waste => @waste += grams
+    else => if next.is_half { @handed_on += grams } else { @to_mill += grams }
+  }
+}
+
+pub fn Leg.of(job: Job, count: Count, closings: List<Closing>) -> Leg {
+  // The balance is the one that the job's page has.
+  spec booked = Book { entries: count.counted.map(one => one.entry.value), closings }
   claim result.job.value == job and result.balance == booked.balance()
   claim (result.status is :closed) == booked.is_closed()
 
-  // Each weighing that isn't voided counts once, either as handed over or as the mill's.
-  spec handed = booked.weighed(entry => entry.voided_on is none and halves.has(entry.id))
-  spec direct = booked.weighed(entry => entry.voided_on is none and not halves.has(entry.id))
-  claim result.handed_in == handed.sent and result.handed_on == handed.goods
-  claim result.tally.from_mill == direct.sent and result.tally.to_mill == direct.goods
-  claim result.tally.waste == booked.weighed(entry => entry.voided_on is none).waste
+  claim result.handed_in == count.handed_in and result.handed_on == count.handed_on
+  claim result.tally.from_mill == count.from_mill and result.tally.to_mill == count.to_mill
+  claim result.tally.waste == count.waste
   claim result.tally.rounding == result.handed_on - result.handed_in
   claim result.tally.held == result.balance.held
     and result.tally.lost == result.balance.lost
@@ -70,34 +131,25 @@ pub fn Leg.of(job: Job, booked: Book, halves: Map<Int, Half>) -> Leg {
     result.charge == 0
   }
 
-  var from_mill = 0, handed_in = 0, to_mill = 0, handed_on = 0, waste = 0
-  for entry in booked.entries {
-    if entry.voided_on is not none { continue }
-    (grams, is_half) = (entry.dry_grams(), halves.has(entry.id))
-    match entry.weighing.value.kind {
-      :dispatch => if is_half { handed_in += grams } else { from_mill += grams }
-      :waste => waste += grams
-      else => if is_half { handed_on += grams } else { to_mill += grams }
-    }
-  }
-
-  balance = booked.balance()
-  in_force = booked.closings.first_where(closing => closing.reopened_on is none)
+  proof book.already_counted(booked)
+  in_force = closings.first_where(closing => closing.reopened_on is none)
+  open = Balance.of(count.weighings)
+  balance = if in_force is none { open } else { open.closed() }
   Leg {
     job: Flat(job),
-    status: Status.of(booked),
+    status: if in_force is none { :open } else { :closed },
     balance,
-    handed_in,
-    handed_on,
+    handed_in: count.handed_in,
+    handed_on: count.handed_on,
     charge: if in_force is some(closing) { closing.settlement.value.charge } else { 0 },
     tally: Tally {
-      from_mill,
+      from_mill: count.from_mill,
       surplus: balance.surplus,
-      to_mill,
-      waste,
+      to_mill: count.to_mill,
+      waste: count.waste,
       held: balance.held,
       lost: balance.lost,
-      rounding: handed_on - handed_in,
+      rounding: count.handed_on - count.handed_in,
     },
   }
 }

@@ -3,17 +3,17 @@ import server/db { Tx }
 import server/http
 import server/verbs { Verbs }
 import ./access { Clerk }
-import ./book { Book }
-import ./hand_overs
+import ./book { Closing }
 import ./jobs { Job }
-import ./trail { Leg, Trail }
+import ./trail { Count, Leg, TrailEntry, Trail }
 
 pub fn add_routes(edit router: http.Router<access.Bearer>) {
   router.with(jobs.long_read, group => group.query("GET /jobs/:id/trail", show_trail))
 }
 
-// All of a long trail's weighings may not fit in a request's memory at once.
+// All of a long trail's weighings may not fit in a request's memory at once, and nor may one job's.
 const jobs_per_load = 20
+const weighings_per_load = 100_000
 
 fn show_trail(clerk: Clerk, edit tx: Tx, id: Int) -> Trail {
   start = jobs.find(edit tx, clerk.user, id)
@@ -40,8 +40,39 @@ fn joined_jobs(edit tx: Tx, clerk: Clerk, start: Job) -> List<Job> {
 }
 
 fn load_legs(edit tx: Tx, clerk: Clerk, batch: [Job]) -> List<Leg> {
-  halves = hand_overs.other_halves(edit tx, clerk, batch.map(job => job.id.value))
-  books = jobs.load_bookings(edit tx, clerk.user, batch).by_job()
-  nothing_booked = Book {}
-  batch.map(job => Leg.of(job, books.get(job.id.value) else nothing_booked, halves))
+  ids = batch.map(job => job.id.value)
+  counts = count_entries(edit tx, clerk, ids)
+  closings =
+    tx.all<Closing>("select * from {access.visible_closings(clerk.user)} where job_id = any({ids})")
+  nothing_booked = Count()
+  batch.map(
+    job => Leg.of(
+      job,
+      counts.get(job.id.value) else nothing_booked,
+      closings.filter(closing => closing.job_id == job.id.value),
+    )
+  )
+}
+
+// A job with no entries has no count.
+fn count_entries(edit tx: Tx, clerk: Clerk, job_ids: [Int]) -> Map<Int, Count> {
+  all = access.visible_weighings(clerk.user).where("job_id = any({job_ids})")
+  var counts = Map<Int, Count>(), unread = copy all
+  loop {
+    loaded = tx.all<TrailEntry>("""
+      select *, case kind
+        when 'dispatch' then exists (select 1 from {access.hand_overs(clerk)} where dispatch_id = oldest.id)
+        else exists (select 1 from {access.hand_overs(clerk)} where return_id = oldest.id) end as is_half
+      from (select * from {unread} order by job_id, weighed_on, id limit {weighings_per_load}) oldest
+      order by job_id, weighed_on, id
+      """)
+
+    for one in loaded {
+      counts.get_or_insert(one.entry.value.job_id, Count()).add(one)
+    }
+
+    if loaded.size < weighings_per_load { return counts }
+    last = loaded[loaded.size - 1].entry.value
+    unread = all.where("(job_id, weighed_on, id) > ({last.job_id}, {last.weighed_on}, {last.id})")
+  }
 }

@@ -77,6 +77,18 @@ test "a trail has waste and returns as they were weighed, with no surplus taken 
   })
 }
 
+test "a trail splits a surplus as the job's page does, by weighed_on" {
+  with_server(() => {
+    job = mill.knitting_job()
+    _ = job.dispatch(reading(1000))
+    _ = job.bring_back("waste", reading(50))
+    (weighed_on, waste) = each(("2027-03-01", 50), ("2027-02-28", 0))
+    _ = job.bring_back("panels", mill.accepting_surplus(reading(1000, on: weighed_on)))
+    expect job.trail().json_at("jobs.0.balance") == job.show().json_at("balance")
+    expect column(job.trail(), "balance.waste") == [waste]
+  })
+}
+
 test "a trail lists each job once, though yarn splits, joins and goes back" {
   with_server(() => {
     (dyer, winder, knitter) = mill.three_jobs()

@@ -1,4 +1,4 @@
-// Lemmas about a book's rounding, and about cutting it off at a day.
+// Lemmas about a book's rounding and order, and about cutting it off at a day.
 part of book
 
 proof fn rounding_adds_a_gram_each(entries: [Entry]) {
@@ -54,4 +54,23 @@ proof fn closings_cut_twice(closings: [Closing], start: Date, end: Date) {
 pub proof fn earlier_days_are_kept(earlier: Book, later: Book, day: Date) {
   require earlier.only_changes_from(day, later)
   claim later.before(day) == earlier.before(day)
+}
+
+pub spec fn all_count_in_order(entries: [Entry]) -> Bool {
+  (every entry in entries { entry.voided_on is none }) and every at in 1..entries.size {
+    (entries[at - 1].weighed_on, entries[at - 1].id) < (entries[at].weighed_on, entries[at].id)
+  }
+}
+
+pub proof fn already_counted(whole: Book) {
+  require all_count_in_order(whole.entries)
+  claim whole.counted() == whole.entries
+
+  prove whole.entries.filter(entry => entry.voided_on is none) == whole.entries
+
+  permutation_sorted(
+    whole.counted(),
+    whole.entries,
+    (a, b) => (a.weighed_on, a.id) < (b.weighed_on, b.id),
+  )
 }
