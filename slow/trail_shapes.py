@@ -14,6 +14,7 @@ from served import send, serving
 
 JOBS = range(1, 1001)
 WEIGHINGS = 1_000_000
+MAX_SECONDS = 15  # Half of what a request may take.
 CHAIN = list(zip(JOBS, JOBS[1:]))
 
 
@@ -22,6 +23,16 @@ def shapes(rng):
     for count in 1, 3, 20, 1000:
         first = rng.randrange(len(JOBS) - count + 1)
         yield f"dispatches on {count} of the jobs", JOBS[first : first + count], CHAIN, 1
+
+    for count in 1, 10, 500:
+        hubs = sorted(rng.sample(JOBS, count))
+        pairs = [(hub, job) for hub in hubs for job in sorted(set(JOBS) - set(hubs))]
+        times = 495_000 // len(pairs)
+        yield f"{count} of the jobs feeding the rest", hubs, pairs, times
+        yield f"{count} of the jobs fed by the rest", hubs, [pair[::-1] for pair in pairs], times
+
+    yield "hand-overs all along a chain", [1], CHAIN, 495
+    yield "hand-overs between two of the jobs", [1], CHAIN + [(1, 2), (2, 1)] * 245_000, 1
 
 
 def is_right(trail, supplied, dispatches, pairs, times):
@@ -48,10 +59,11 @@ with serving():
         for statistics in "stale", "fresh":
             began = time.monotonic()
             status, trail = send("GET", f"/jobs/{rng.choice(JOBS)}/trail")
-            passed = status == 200 and is_right(trail, supplied, dispatches, pairs, times)
+            seconds = time.monotonic() - began
+            passed = status == 200 and seconds < MAX_SECONDS and is_right(trail, supplied, dispatches, pairs, times)
             failures += not passed
             verdict = "ok" if passed else f"FAILED with {status}"
-            print(f"{name}, {statistics} statistics: {verdict} in {time.monotonic() - began:.1f} s", flush=True)
+            print(f"{name}, {statistics} statistics: {verdict} in {seconds:.1f} s", flush=True)
             history.analyze()
 
 raise SystemExit(1 if failures else 0)
