@@ -152,6 +152,7 @@ When a job has a surplus, the sum of its `returned` and `waste` is proved, and t
 - **That a correction changes no weight and no other job,** that its job's page lists it with the right old values, and which yarn and price a page, a trail and each month's statement show. src/paper.tests checks those too.
 - **That a final statement doesn't change, from end to end.** Its figures are proved and its dates are checked, as above, but saving it as final before it's sent, and leaving out later corrections, are only tested.
 - **That later work can't stop a statement from being read.** src/paper.tests makes all later rows unreadable, and reads each month again. test/later_work.py reads one after 900,000 later weighings.
+- **That a trail of 1,000 jobs and a million weighings can be read.** test/largest_trails.py reads two through the built server. slow/trail_shapes.py reads 13 shapes, and is run by hand. These scripts need `psql`.
 - **Who may see and do what.** src/main.tests tries each route as each role. It also compares all that a workshop is sent with and without another's weighings, closings, corrections and reports. The one leak that it found is in the ids (NOTES.md). It does the same with yarn that came from and went to different jobs.
 - **Who may make a token, and that the right maker is recorded.** src/tokens.tests has people add accounts and make and revoke tokens in any order, and checks which tokens work, and that nobody who's dismissed has kept one.
 - **That a manager can close any job, and which reports that rejects.** src/pending.tests compares them with a list, for three jobs at two workshops.

@@ -8,6 +8,7 @@ It takes minutes, so the gate doesn't run it. After `stet build`, run this from 
 """
 import random
 import time
+from itertools import combinations
 
 import history
 from served import send, serving
@@ -31,6 +32,7 @@ def shapes(rng):
         yield f"{count} of the jobs feeding the rest", hubs, pairs, times
         yield f"{count} of the jobs fed by the rest", hubs, [pair[::-1] for pair in pairs], times
 
+    yield "a hand-over between each two jobs", [1], list(combinations(JOBS, 2)), 1
     yield "hand-overs all along a chain", [1], CHAIN, 495
     yield "hand-overs between two of the jobs", [1], CHAIN + [(1, 2), (2, 1)] * 245_000, 1
 
@@ -55,7 +57,7 @@ with serving():
         history.dispatch(supplied, dispatches - dispatches // 2, "2017-01-01")  # Older, though entered later.
         history.hand_over(pairs, times)
 
-        # Postgres plans by what it knows of the rows, and at first that's the last shape's.
+        # Postgres plans by what it knows of the rows, and at first that leaves out the hand-overs.
         for statistics in "stale", "fresh":
             began = time.monotonic()
             status, trail = send("GET", f"/jobs/{rng.choice(JOBS)}/trail")

@@ -192,6 +192,9 @@ Weighings is tables.Shared { name = "weighing" }
 
 pub fn weighings_to_book(_: Clerk) -> sql.Writable<Weighings, sql.Everyone> { Weighings.rows() }
 
+// Unlike `visible_weighings`, this doesn't look up each row's job, which matters over a million.
+pub fn all_weighings(_: Clerk) -> sql.Rows<Weighings> { Weighings.rows().read_only() }
+
 pub fn visible_weighings(user: User) -> sql.Rows<Weighings> {
   Weighings.rows().where("job_id in (select job.id from {visible_jobs(user)})").read_only()
 }

@@ -5,7 +5,7 @@ import server/verbs { Verbs }
 import ./access { Clerk }
 import ./book { Closing }
 import ./jobs { Job }
-import ./trail { Count, Leg, TrailEntry, Trail }
+import ./trail { Count, Leg, Trail, TrailEntry }
 
 pub fn add_routes(edit router: http.Router<access.Bearer>) {
   router.with(jobs.long_read, group => group.query("GET /jobs/:id/trail", show_trail))
@@ -17,10 +17,20 @@ const weighings_per_load = 100_000
 
 fn show_trail(clerk: Clerk, edit tx: Tx, id: Int) -> Trail {
   start = jobs.find(edit tx, clerk.user, id)
+  keep_to_indexes(edit tx)
   joined = joined_jobs(edit tx, clerk, start)
   var legs = List<Leg>()
   for batch in joined.chunks(jobs_per_load) { legs.append(load_legs(edit tx, clerk, batch)) }
   Trail.of(legs)
+}
+
+// A trail looks something up for each job and each weighing. If a few jobs have most of the rows,
+// or its statistics are stale, Postgres would read a whole table each time. It would also spend
+// longer compiling the statements than running them. This lasts until the transaction ends.
+fn keep_to_indexes(edit tx: Tx) {
+  _ = tx.one<Text>(
+    "select set_config('enable_seqscan', 'off', true) || set_config('jit', 'off', true)"
+  )
 }
 
 // Yarn may go back to a job that it came from. The search still ends, since `union` drops repeats.
@@ -29,11 +39,12 @@ fn joined_jobs(edit tx: Tx, clerk: Clerk, start: Job) -> List<Job> {
     with recursive joined (id) as (
       select {start.id}::bigint
       union
-      select case when from_job_id = joined.id then to_job_id else from_job_id end
-      from joined join {access.hand_overs(clerk)} on joined.id in (from_job_id, to_job_id)
-      where (
-        select voided_on is null from {access.visible_weighings(clerk.user)}
-        where weighing.id = hand_over.return_id))
+      select other_id from joined, lateral (
+        select distinct case when from_job_id = joined.id then to_job_id else from_job_id end
+        from {access.hand_overs(clerk)}
+        where joined.id in (from_job_id, to_job_id) and (
+          select voided_on is null from {access.all_weighings(clerk)}
+          where weighing.id = hand_over.return_id)) neighbor (other_id))
     select * from {jobs.current(clerk.user)}
     where id in (select joined.id from joined) order by id
     """)
@@ -56,13 +67,15 @@ fn load_legs(edit tx: Tx, clerk: Clerk, batch: [Job]) -> List<Leg> {
 
 // A job with no entries has no count.
 fn count_entries(edit tx: Tx, clerk: Clerk, job_ids: [Int]) -> Map<Int, Count> {
-  all = access.visible_weighings(clerk.user).where("job_id = any({job_ids})")
+  ties = access.hand_overs(clerk)
+  all = access.all_weighings(clerk).where("job_id = any({job_ids})")
   var counts = Map<Int, Count>(), unread = copy all
   loop {
     loaded = tx.all<TrailEntry>("""
       select *, case kind
-        when 'dispatch' then exists (select 1 from {access.hand_overs(clerk)} where dispatch_id = oldest.id)
-        else exists (select 1 from {access.hand_overs(clerk)} where return_id = oldest.id) end as is_half
+          when 'dispatch' then (select true from {ties} where dispatch_id = oldest.id)
+          else (select true from {ties} where return_id = oldest.id)
+        end is not null as is_half
       from (select * from {unread} order by job_id, weighed_on, id limit {weighings_per_load}) oldest
       order by job_id, weighed_on, id
       """)

@@ -58,9 +58,14 @@ def close(jobs, count, day="2017-01-01"):
 
 
 def hand_over(pairs, count, day="2017-01-01"):
-    """Hands 1 g from the first job of each pair to the second, `count` times."""
+    """Hands 1 g from the first job of each pair to the second, `count` times.
+
+    The tables are analyzed before that's committed, as autovacuum may do, which leaves Postgres
+    thinking that they're nearly empty.
+    """
     sources, targets = map(list, zip(*pairs))
     sql(f"""
+        begin;
         create temporary table tie as
         select nextval('report_id_seq') as report_id, nextval('weighing_id_seq') as return_id,
           nextval('weighing_id_seq') as dispatch_id, from_job_id, to_job_id
@@ -76,5 +81,8 @@ def hand_over(pairs, count, day="2017-01-01"):
           (return_id, from_job_id, report_id, 'processed_yarn'), (dispatch_id, to_job_id, null, 'dispatch')) half;
 
         insert into hand_over (return_id, dispatch_id, from_job_id, to_job_id)
-        select return_id, dispatch_id, from_job_id, to_job_id from tie
+        select return_id, dispatch_id, from_job_id, to_job_id from tie;
+
+        \\! psql "$DATABASE_URL" -Xqc 'analyze job, weighing, hand_over'
+        commit
         """)
