@@ -61,15 +61,16 @@ fn load_statement(edit tx: Tx, user: User, id: Int, month: YearMonth, is_final: 
 // would change a final statement.
 fn unsettled_jobs(edit tx: Tx, user: User, workshop: Workshop, days: Period) -> List<Job> {
   tx.all<Job>("""
-    select * from {jobs.before(user, days.end)}
-    where workshop_id = {workshop.id} and not exists (
-      select 1 from {access.visible_closings(user)}
-      where closing.job_id = job.id and closing.booked_on < {days.start}
-        and (closing.reopened_on is null or closing.reopened_on >= {days.end}))
-      and {days.end} > least(
-        (select booked_on from {access.visible_weighings(user)}
-         where weighing.job_id = job.id order by booked_on limit 1),
-        (select min(booked_on) from {access.visible_closings(user)} where closing.job_id = job.id))
+    with unsettled as materialized (
+      select * from {jobs.before(user, days.end)}
+      where workshop_id = {workshop.id} and not exists (
+        select 1 from {access.visible_closings(user)}
+        where closing.job_id = job.id and closing.booked_on < {days.start}
+          and (closing.reopened_on is null or closing.reopened_on >= {days.end})))
+    select * from unsettled where {days.end} > least(
+      (select booked_on from {access.visible_weighings(user)}
+       where job_id = unsettled.id order by booked_on limit 1),
+      (select min(booked_on) from {access.visible_closings(user)} where job_id = unsettled.id))
     order by id
     """)
 }
