@@ -1,7 +1,7 @@
 # Notes
 
 ## Open questions
-- Should a corrected yarn or price also show on the statements of months that were already over? The ticket says that the job has the new values "on its workshop's statement", and rule 6 says that a finished month's doesn't change. Rule 6 is kept, so those still show the slip.
+None.
 
 ## Rules that must always hold
 1. Every dry gram that we sent is returned, still held, recorded as waste or lost.
@@ -22,11 +22,12 @@
 16. No return or void leaves a job with a larger surplus, beyond a gram for each weighing, unless a clerk or a manager confirms it.
 17. A job's page shows every change to its yarn and price, from those that it opened with to those that it has now.
 18. Later work never changes a finished month's statement, or stops it from being read.
+19. A month that was already over keeps the yarn and the price that it ended with, whatever is corrected later.
 
 ## Other rules
 - A job is one process, on one yarn, at one workshop. Its workshop, its process and that process's allowance are fixed when it opens. No allowance is built in, so a manager sets one before a process's first job.
 - A manager may correct an open job's yarn or price, any number of times. The new price is for the whole job, and earlier closings keep their figures.
-- A statement shows each job's yarn and price as they were when its month ended. A correction alone doesn't put a job on a statement, and isn't listed there.
+- A correction alone doesn't put a job on a statement, and isn't listed there.
 - A correction with several faults is refused for the first of these: the caller isn't a manager, the body is bad or empty, the job is unknown, or it's closed.
 - Weights are whole grams, up to ten tonnes a weighing. Percentages and money have two decimal places. There's one currency, and a price is at most 10,000,000 a kilogram.
 - A reading is moisture content: water as a share of the weight without packaging.
@@ -53,5 +54,6 @@
 - Jobs, reports and weighings are numbered across the whole mill, so the gaps in a workshop's own ids tell how many the others have, though not whose or what.
 - `GET /healthz` says that the server is up, even if the database isn't.
 - A job's page and a statement aren't paged. They work with 100,000 weighings, and fail with 500 or 507 at 400,000. A statement counts those of its jobs that were booked by the end of its month, and no later ones. A trail isn't paged either, and works with 1,000 jobs that have a million weighings between them, even if one job has nearly all.
+- Weighing a return, closing a job and voiding a dispatch without `accept_surplus` each read all of the job's weighings. They work with 200,000, and may fail with 500 beyond that.
 - One account's writes take turns, apart from the admin's, and revoking its token waits for the one that's under way.
 - Any manager may revoke any token but the admin's, including their own or another manager's. Making the admin's token gets 409 for the admin, and 403 for other managers.

@@ -11,6 +11,8 @@ A reading is moisture content, which is water as a share of the weight without p
 
 A job is settled as a whole, so each gram of dye that the yarn takes up can hide a gram of loss, even from a later dispatch. Open a job for each dye lot.
 
+The allowance is on all that a job is sent, each time, even yarn that comes back unused. So yarn that's returned and sent again, or handed to another job and back, earns it twice.
+
 ## Running it
 
 Build it with `stet build`, and give it an empty database on Postgres 14 or later:
@@ -21,7 +23,7 @@ Build it with `stet build`, and give it an empty database on Postgres 14 or late
 
 It listens on `HOST` and `PORT`, by default 127.0.0.1:8080. Set `HOSTS` to the names that it's called by, and `MILL_TIME_ZONE`, such as `Asia/Ulaanbaatar`, if the mill's days aren't UTC's.
 
-**Keep the server's clock right.** The first person to read a finished month's statement makes it final, and that can't be undone. If the clock is ten years fast just then, that workshop's later entries and charges are all dated ten years on.
+**Keep the server's clock right.** The first person to read a finished month's statement makes it final, and that can't be undone. If the clock is ten years fast just then, that workshop's later entries and charges are all dated ten years on. Even if no statement is read, one entry or correction made while the clock is fast can date that job's closing just as far ahead, with no undo. Its charge is then on no statement until that month.
 
 When you upgrade from a build that couldn't correct a job, stop all of its copies first, since they'd go on showing the yarn and the price that a job opened with. It won't start again on that database.
 
@@ -113,6 +115,13 @@ Only the admin adds a manager's account or makes a manager's token. Other manage
 `GET /accounts` shows `has_token`, which is always true for the admin, and `token_made_by`, the id of the account that made the current token.
 
 Tokens from before makers were recorded keep working, and have no `token_made_by`. **When a manager leaves, replace those too,** since that manager may have seen them. A manager's old token can also have been used to make others, including its own replacement, whose `token_made_by` is then that same account. So for each manager who had an old token, revoke the current one before you make the new one.
+
+**Changing `ADMIN_TOKEN` ends no other token,** and whoever knew the old one may have made or seen any of them. So when the admin leaves:
+
+1. Restart every copy of the server with a new `ADMIN_TOKEN`.
+2. Revoke every other manager's token, whatever its `token_made_by`. That also ends the tokens that they made.
+3. Revoke each token that `GET /accounts` still shows, apart from the admin's.
+4. Make new tokens, only for the accounts of people whom you know.
 
 ## What's proved, and what's tested
 
