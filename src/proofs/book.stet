@@ -66,8 +66,6 @@ pub proof fn already_counted(whole: Book) {
   require all_count_in_order(whole.entries)
   claim whole.counted() == whole.entries
 
-  prove whole.entries.filter(entry => entry.voided_on is none) == whole.entries
-
   permutation_sorted(
     whole.counted(),
     whole.entries,
