@@ -131,6 +131,38 @@ test "a correction isn't dated while its job was closed, even if the clock has g
   })
 }
 
+test "a weighing that was voided on its own day holds back only a closing" {
+  with_server(() => {
+    job = mill.knitting_job()
+    with_fast_clock(() => { _ = job.void(job.dispatch(reading(500)).int_at("id")) })
+    expect job.dispatch(reading(1000)).text_at("booked_on") == "2027-03-01"
+    _ = job.correct(`{"price_per_dry_kg":10}`)
+    expect job.show().text_at("corrections.0.booked_on") == "2027-03-01"
+
+    closing = job.close()
+    expect closing.text_at("booked_on") == "2027-04-01" and closing.json_at("charge") == "9.80"
+  })
+}
+
+test "a correction holds back a closing, but not a void or a hand-over" {
+  with_server(() => {
+    job = mill.knitting_job()
+    next = job.another()
+    _ = (job.dispatch(reading(1000)), job.dispatch(reading(500)))
+    with_fast_clock(() => {
+      for one in [job, next] {
+        expect one.correct(`{"price_per_dry_kg":10}`).status() == 200
+      }
+    })
+
+    expect job.void(2).text_at("voided_on") == "2027-03-01"
+    expect job.hand_to(next, reading(900)).text_at("booked_on") == "2027-03-01"
+    closing = job.close()
+    expect closing.text_at("booked_on") == "2027-04-01" and closing.json_at("charge") == "0.80"
+    expect closing.int_at("lost_grams") == 100 and closing.int_at("allowed_grams") == 20
+  })
+}
+
 test "the database refuses a job's dates out of order" {
   with_server(() => {
     job = mill.knitting_job()
@@ -238,6 +270,17 @@ test "asking for a month that isn't over, or for another workshop's, makes nothi
     for month in ["2027-02", "2027-03", "2027-04", "2026-01"] { _ = job.statement(month) }
     with_fast_clock(() => {
       expect other.workshop.client.get("/workshops/1/statements/2027-03").status() == 404
+    })
+
+    expect job.dispatch(reading(10)).text_at("booked_on") == "2027-03-01"
+  })
+}
+
+test "a statement has no HEAD, so that makes nothing final" {
+  with_server(() => {
+    job = mill.knitting_job()
+    with_fast_clock(() => {
+      expect admin().call("HEAD", "/workshops/1/statements/2027-03", "").status() == 405
     })
 
     expect job.dispatch(reading(10)).text_at("booked_on") == "2027-03-01"

@@ -36,6 +36,17 @@ test "a voided return has to be weighed again before the job closes" {
   })
 }
 
+test "a void is refused for a closed job before it's refused as a repeat" {
+  with_server(() => {
+    job = mill.knitting_job()
+    _ = (job.dispatch(reading(1000)), job.void(1))
+    expect job.close().json_at("charge") == "0.00"
+    expect conflict(job.void(1)) == "job_closed"
+    _ = admin().post("/jobs/1/reopen", "")
+    expect conflict(job.void(1)) == "already_voided"
+  })
+}
+
 test "a manager reopens a job for yarn that turns up late" {
   with_server(() => {
     job = mill.knitting_job()

@@ -57,6 +57,33 @@ test "only yarn is handed over, only to another open job, and a refusal books no
   })
 }
 
+test "a hand-over with several faults is refused for the first" {
+  with_server(() => {
+    job = mill.knitting_job()
+    _ = (job.dispatch(reading(1000)), job.another(), job.another().close())
+    [waste, yarn, rejected] = ["waste", "leftover_yarn", "leftover_yarn"].map(
+      kind => job.report(kind).int_at("id")
+    ) else panic("there are three")
+    _ = job.clerk.post("/reports/{rejected}/reject", `{"reason":"never came"}`)
+
+    no_yarn = `{"gross_grams":5000,"packaging_grams":5000,"moisture_percent":0}`
+    expect conflict(job.clerk.post("/reports/{rejected}/weigh", handing_to(no_yarn, 1)))
+      == "not_pending"
+    to_itself = job.clerk.post("/reports/{waste}/weigh", handing_to(no_yarn, 1))
+    expect to_itself.status() == 400
+    expect to_itself.text_at("error") == "to_job_id can't be the report's own job"
+    expect job.clerk.post("/reports/{waste}/weigh", handing_to(no_yarn, 99)).status() == 404
+    expect conflict(job.clerk.post("/reports/{waste}/weigh", handing_to(no_yarn, 3)))
+      == "job_closed"
+    expect conflict(job.clerk.post("/reports/{waste}/weigh", handing_to(no_yarn, 2))) == "not_yarn"
+
+    too_late = reading(5000, on: "2027-03-02")
+    expect job.clerk.post("/reports/{yarn}/weigh", handing_to(too_late, 2)).status() == 400
+    expect conflict(job.clerk.post("/reports/{yarn}/weigh", handing_to(reading(5000), 2)))
+      == "more_than_held"
+  })
+}
+
 test "a workshop can't weigh its own report, or hand its yarn over" {
   with_server(() => {
     (dyer, _, _) = mill.three_jobs()

@@ -2,13 +2,21 @@
 import json
 import server/access_test { Customer }
 import server/request_search
-import server/scenarios { Reply }
+import server/scenarios { Reply, anonymous }
 import server/test_db
 import server/two_worlds
 import ./mill { admin, reading, with_server }
 
 with scenarios
 with Keys, keys.KeyChecks = mill.fake_keys()
+
+test "the health check needs no token, and a list of jobs does" {
+  with_server(() => {
+    health = anonymous().get("/healthz")
+    expect health.status() == 200 and health.body == "ok"
+    expect anonymous().get("/jobs").status() == 401
+  })
+}
 
 fn set_up_workshop(name: Str) -> Customer {
   first = mill.knitting_job(name)

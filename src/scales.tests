@@ -1,7 +1,7 @@
 import keys
 import tasks
 import server/scenarios { kill, move_clock, start }
-import ./mill { reading, with_server }
+import ./mill { conflict, reading, with_server }
 
 with scenarios
 with Keys, keys.KeyChecks = mill.fake_keys()
@@ -104,6 +104,28 @@ test "the room for rounding can't be used again by each return" {
     // With this one, there are 23 weighings.
     expect job.bring_back("waste", reading(4)).text_at("code") == "more_than_held"
     expect job.bring_back("waste", reading(3)).status() == 201
+  })
+}
+
+test "a refusal for a surplus gives the grams, whether it's of a return or of a void" {
+  with_server(() => {
+    job = mill.knitting_job()
+    _ = job.dispatch(reading(1000))
+    too_much = job.bring_back("panels", reading(1003))
+    expect conflict(too_much) == "more_than_held"
+    expect too_much.text_at("error") == "that's 1003 dry grams, and only 1000 are held"
+
+    null_for_a_return = reading(900).replace(`}`, `,"accept_surplus":null}`)
+    expect job.clerk.post("/reports/1/weigh", null_for_a_return).status() == 400
+    expect job.clerk.post("/reports/1/weigh", reading(1002)).status() == 201
+
+    voided = job.void(1, `{"accept_surplus":null}`)
+    expect conflict(voided) == "more_than_held"
+    expect voided.text_at("error") == "that would leave job 1 with a surplus of 1002 dry grams"
+
+    // A job with a surplus holds nothing.
+    expect job.bring_back("waste", reading(2)).text_at("error")
+      == "that's 2 dry grams, and only 0 are held"
   })
 }
 

@@ -77,6 +77,22 @@ test "a statement adds up its jobs, and one job's surplus doesn't cover another'
   })
 }
 
+test "a closing alone puts a job on a statement, and a correction alone doesn't" {
+  with_server(() => {
+    corrected = mill.knitting_job()
+    closed = corrected.another()
+    expect corrected.correct(`{"price_per_dry_kg":10}`).status() == 200
+    _ = closed.close()
+
+    march = closed.statement("2027-03")
+    expect march.int_at("jobs.size") == 1 and march.int_at("jobs.0.id") == closed.id
+    expect march.int_at("jobs.0.closings.size") == 1 and march.int_at("jobs.0.weighings.size") == 0
+    expect march.json_at("jobs.0.dry_grams")
+      == `{"opening_held":0,"sent":0,"returned":0,"waste":0,"lost":0,"closing_held":0,"surplus":0}`
+    expect march.json_at("amount_due") == "0.00"
+  })
+}
+
 test "a statement is final five minutes after the mill's own midnight" {
   with_server(() => {
     job = mill.knitting_job()
