@@ -1,4 +1,5 @@
 // Closing a job turns what's still held into a loss. It's the only thing that charges a workshop.
+// Reopening it marks the closing with that day, so the record of earlier days stays as it was.
 import error
 import json { Json }
 import server/db { Tx }
@@ -12,6 +13,7 @@ import ./reports { Remark }
 
 pub fn add_routes(edit router: http.Router<access.Bearer>) {
   router.change("POST /jobs/:id/close", close_job)
+  router.change("POST /jobs/:id/reopen", reopen_job)
 }
 
 data Rejection is Json { reject_pending: Remark }
@@ -61,4 +63,19 @@ fn close_job(
        {settled.charge}, {day}, {clerk.user.account_id})
     returning *
     """))
+}
+
+// The lost grams are held again, and the charge is credited.
+fn reopen_job(manager: Manager, edit tx: Tx, id: Int) -> Closing {
+  clerk = manager.clerk
+  job = jobs.find(edit tx, clerk.user, id)
+  day = jobs.booking_day(edit tx, clerk, job)
+  reopened = tx.execute_one<Closing>("""
+    update {access.closings_to_book(clerk)}
+    set reopened_on = {day}, reopened_by = {clerk.user.account_id}
+    where job_id = {job.id} and reopened_on is null
+    returning *
+    """)
+
+  reopened else fail error.conflict("that job is open", code: "job_open")
 }

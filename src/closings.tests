@@ -218,3 +218,22 @@ test "a body that gives no reason makes no difference to a closing" {
     }
   })
 }
+
+// ## Reopening
+
+test "a manager reopens a job for yarn that turns up late" {
+  with_server(() => {
+    job = mill.knitting_job()
+    _ = job.dispatch(reading(1000))
+    expect admin().post("/jobs/1/reopen", "").text_at("code") == "job_open"
+    expect job.close().json_at("charge") == "147.00"
+
+    expect job.clerk.post("/jobs/1/reopen", "").status() == 403
+    expect admin().post("/jobs/1/reopen", "").status() == 200
+    expect job.show().int_at("balance.held") == 1000
+    expect job.clerk.get("/jobs?status=open").int_at("items.size") == 1
+
+    _ = job.bring_back("leftover_yarn", reading(970))
+    expect job.close().json_at("charge") == "1.50"
+  })
+}

@@ -2,191 +2,10 @@ import json
 import keys
 import sql
 import server/scenarios { Reply, day, move_clock }
-import ./mill { OpenJob, admin, conflict, reading, with_server }
+import ./mill { OpenJob, admin, lost_allowed_charge, reading, with_server }
 
 with scenarios
 with Keys, keys.KeyChecks = mill.fake_keys()
-
-test "when a dispatch is voided, its returns move to the next oldest" {
-  with_server(() => {
-    job = mill.knitting_job()
-    _ = job.dispatch(reading(9000))
-    _ = job.dispatch(reading(900))
-    _ = job.bring_back("panels", reading(300))
-    expect job.workshop.client.post("/weighings/1/void", "").status() == 403
-    expect job.clerk.post("/weighings/1/void", "").text_at("voided_on") == "2027-03-01"
-    expect job.clerk.post("/weighings/1/void", "").text_at("code") == "already_voided"
-
-    shown = job.show()
-    expect shown.int_at("balance.sent") == 900 and shown.int_at("dispatches.0.held") == 600
-    expect shown.int_at("dispatches.size") == 1 and shown.int_at("weighings.size") == 3
-  })
-}
-
-test "a voided return has to be weighed again before the job closes" {
-  with_server(() => {
-    job = mill.knitting_job()
-    _ = job.dispatch(reading(1000))
-    _ = job.bring_back("panels", reading(99))
-    _ = job.clerk.post("/weighings/2/void", "")
-    expect job.close().text_at("code") == "reports_pending"
-    expect job.clerk.post("/reports/1/weigh", reading(990)).status() == 201
-    expect job.close().int_at("lost_grams") == 10
-    expect job.clerk.post("/weighings/3/void", "").text_at("code") == "job_closed"
-  })
-}
-
-test "a void is refused for a closed job before it's refused as a repeat" {
-  with_server(() => {
-    job = mill.knitting_job()
-    _ = (job.dispatch(reading(1000)), job.void(1))
-    expect job.close().json_at("charge") == "0.00"
-    expect conflict(job.void(1)) == "job_closed"
-    _ = admin().post("/jobs/1/reopen", "")
-    expect conflict(job.void(1)) == "already_voided"
-  })
-}
-
-test "a manager reopens a job for yarn that turns up late" {
-  with_server(() => {
-    job = mill.knitting_job()
-    _ = job.dispatch(reading(1000))
-    expect admin().post("/jobs/1/reopen", "").text_at("code") == "job_open"
-    expect job.close().json_at("charge") == "147.00"
-
-    expect job.clerk.post("/jobs/1/reopen", "").status() == 403
-    expect admin().post("/jobs/1/reopen", "").status() == 200
-    expect job.show().int_at("balance.held") == 1000
-    expect job.clerk.get("/jobs?status=open").int_at("items.size") == 1
-
-    _ = job.bring_back("leftover_yarn", reading(970))
-    expect job.close().json_at("charge") == "1.50"
-  })
-}
-
-test "the database won't let what was booked be rewritten" {
-  with_server(() => {
-    job = mill.knitting_job()
-    _ = job.dispatch(reading(1000))
-    expect mill.database_refuses(
-      "update weighing set gross_grams = 5000",
-      "weighing_is_only_voided",
-    )
-    _ = job.close()
-    expect mill.database_refuses(
-      "update weighing set voided_on = now(), voided_by = 1",
-      "voided_on_open_job",
-    )
-    expect mill.database_refuses("update closing set charge = 0", "closing_is_only_reopened")
-    expect mill.database_refuses("delete from weighing", "weighing_is_kept")
-    expect mill.database_refuses("delete from closing", "closing_is_kept")
-  })
-}
-
-test "the database refuses whatever is booked in a workshop's name" {
-  with_server(() => {
-    job = mill.knitting_job()
-    _ = job.dispatch(reading(1000))
-    knitter: Sql = "(select id from account where role = 'workshop')"
-    expect mill.database_refuses(
-      "{mill.add_dispatch} '2027-03-01', {knitter}",
-      "weighed_by_the_mill",
-    )
-    expect mill.database_refuses(
-      "update weighing set voided_on = now(), voided_by = {knitter}",
-      "voided_by_the_mill",
-    )
-    expect mill.database_refuses(
-      "{mill.add_closing} 1000, 20, 980, 147, '2027-03-01', {knitter}",
-      "closed_by_the_mill",
-    )
-    _ = job.close()
-    expect mill.database_refuses(
-      "update closing set reopened_on = now(), reopened_by = {knitter}",
-      "reopened_by_the_mill",
-    )
-  })
-}
-
-// ## A void that leaves a surplus
-
-// Weighings 1 and 2 sent it 8,500 and 1,000 grams, and 8,100 came back.
-fn twice_sent_job() -> OpenJob {
-  job = mill.knitting_job()
-  _ = (job.dispatch(reading(8500)), job.dispatch(reading(1000)))
-  _ = job.bring_back("panels", reading(8100))
-  job
-}
-
-test "voiding the wrong dispatch doesn't wipe out a loss" {
-  with_server(() => {
-    job = twice_sent_job()
-    for body in ["", `{}`, `{"accept_surplus":false}`, `{"accept_surplus":null}`] {
-      expect conflict(job.void(1, body)) == "more_than_held"
-    }
-
-    expect job.show().int_at("balance.held") == 1400
-    expect job.void(2).status() == 200
-    expect lost_allowed_charge(job.close()) == "400 170 34.50"
-  })
-}
-
-test "a void's body has accept_surplus, and nothing else" {
-  with_server(() => {
-    job = twice_sent_job()
-    for body in [
-      `{"accept_surplus":"yes"}`,
-      `{"accept_surplus":1}`,
-      `{"accept":true}`,
-      `{"accept_surplus":true,"reason":"a slip"}`,
-      `{"accept_surplus":true`,
-      "true",
-      "null",
-      "[]",
-      " ",
-    ] {
-      // That's so even if there's nothing to confirm, or no such weighing.
-      for id in [1, 2, 3, 99] { expect job.void(id, body).status() == 400 }
-    }
-
-    expect job.clerk.post("/weighings/1/void", "accept_surplus=true", :form).status() == 400
-    expect job.workshop.client.post("/weighings/1/void", mill.confirmed).status() == 403
-    expect job.show().int_at("balance.held") == 1400
-  })
-}
-
-test "a clerk can confirm the surplus, and voiding a return needs no confirmation" {
-  with_server(() => {
-    job = twice_sent_job()
-    expect job.void(1, mill.confirmed).status() == 200
-    expect job.show().int_at("balance.surplus") == 7100
-    expect conflict(job.void(1)) == "already_voided"
-
-    waste = job.bring_back("waste", mill.accepting_surplus(reading(50))).int_at("id")
-    expect job.show().int_at("balance.surplus") == 7150
-    expect job.void(waste).status() == 200
-    expect job.show().int_at("balance.surplus") == 7100
-  })
-}
-
-test "a void may leave a gram of surplus for each weighing that still counts" {
-  with_server(() => {
-    first = mill.knitting_job()
-    second = first.another()
-    for job in [first, second] {
-      _ = (job.dispatch(reading(1000)), job.dispatch(reading(500)))
-    }
-
-    _ = (first.bring_back("panels", reading(1002)), second.bring_back("panels", reading(1003)))
-    expect first.void(2).status() == 200 and first.show().int_at("balance.surplus") == 2
-    expect conflict(second.void(4)) == "more_than_held"
-
-    _ = second.dispatch(reading(450))
-    expect second.void(4).status() == 200 and second.show().int_at("balance.held") == 447
-  })
-}
-
-// ## A job's yarn and price
 
 // Opens a job at a new workshop, as "2/28 nvy" at 1500 with 2% allowed.
 fn open_mistyped(name: Str) -> OpenJob {
@@ -211,10 +30,6 @@ fn mistyped_job() -> OpenJob {
 // `job` is the path to a job in the reply, with its dot.
 fn yarn_and_price(reply: Reply, job: Str = "") -> Text {
   "{reply.text_at("{job}yarn")} at {reply.json_at("{job}terms.price_per_dry_kg")}"
-}
-
-fn lost_allowed_charge(closing: Reply) -> Text {
-  ["lost_grams", "allowed_grams", "charge"].map(name => closing.json_at(name)).join(" ")
 }
 
 test "a corrected price is for the whole job" {

@@ -146,7 +146,7 @@ test "both halves are booked after a final statement, whichever workshop's it is
   })
 }
 
-// ## Correcting one
+// ## Voiding one
 
 test "voiding either half voids both, and the report can then go anywhere or be rejected" {
   with_server(() => {
@@ -202,7 +202,7 @@ test "a clerk has to confirm a void of either half that leaves the next job a su
   })
 }
 
-test "a corrected moisture reaches both jobs, so a knitter who lost nothing pays nothing" {
+test "a hand-over that's weighed anew reaches both jobs, so a knitter who lost nothing pays nothing" {
   with_server(() => {
     (dyer, _, knitter) = mill.three_jobs()
     _ = dyer.hand_to(knitter, reading(95_000, "10"))

@@ -14,6 +14,7 @@ import ./database
 import ./trails
 import ./statements
 import ./corrections
+import ./voids
 import ./closings
 import ./reports
 import ./scales
@@ -30,6 +31,7 @@ fn add_routes(edit router: http.Router<access.Bearer>) {
   scales.add_routes(edit router)
   reports.add_routes(edit router)
   closings.add_routes(edit router)
+  voids.add_routes(edit router)
   corrections.add_routes(edit router)
   statements.add_routes(edit router)
   trails.add_routes(edit router)

@@ -147,6 +147,10 @@ pub fn OpenJob.correct(self, body: Str) -> Reply { admin().post("/jobs/{@id}/cor
 
 pub fn OpenJob.close(self) -> Reply { @clerk.post("/jobs/{@id}/close", "") }
 
+pub fn lost_allowed_charge(closing: Reply) -> Text {
+  ["lost_grams", "allowed_grams", "charge"].map(name => closing.json_at(name)).join(" ")
+}
+
 pub fn OpenJob.close_rejecting(self, by: TestClient, reason: Str = "nothing arrived") -> Reply {
   by.post("/jobs/{@id}/close", json.object().put("reject_pending", reason).finish())
 }

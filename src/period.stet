@@ -10,7 +10,7 @@ pub data Period { start: Date, end: Date } where start <= end
 
 fn Period.has(self, day: Date?) -> Bool { day is some(date) and @start <= date < @end }
 
-// Dry grams. A figure can be negative if it corrects an earlier period.
+// Dry grams. A figure can be negative if it undoes something from an earlier period.
 pub type Flow {
   pub readonly opening_held: Int = 0,
   pub readonly sent: Int = 0,

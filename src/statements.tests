@@ -25,7 +25,7 @@ test "a loss is charged in the month when its job closes, and only to that job's
   })
 }
 
-test "late entries and corrections leave a finished month as it was" {
+test "a reopening, a void and a late entry leave a finished month as it was" {
   with_server(() => {
     job = mill.knitting_job()
     _ = job.dispatch(reading(1000))
