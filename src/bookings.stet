@@ -1,5 +1,9 @@
-// The rows that were loaded for several jobs.
+// Loads what's booked on one job or several, and sorts it into their books.
+import time { Date }
+import server/db { Tx }
+import ./access { User }
 import ./book { Book, Closing, Entry }
+import ./jobs { Job }
 
 pub data Bookings { entries: List<Entry>, closings: List<Closing> }
 
@@ -36,4 +40,24 @@ pub fn Bookings.by_job(self) -> Map<Int, Book> {
   }
 
   books
+}
+
+pub fn load_book(edit tx: Tx, user: User, job: Job) -> Book {
+  var books = load(edit tx, user, [job]).by_job()
+  books.swap_remove(job.id.value) else Book {}
+}
+
+// Leaves out what was booked on `until` or later.
+pub fn load(edit tx: Tx, user: User, wanted: [Job], until: Date? = none) -> Bookings {
+  ids = wanted.map(job => job.id.value)
+  var weighings = access.visible_weighings(user), closings = access.visible_closings(user)
+  if until is some(day) {
+    weighings = weighings.where("booked_on < {day}")
+    closings = closings.where("booked_on < {day}")
+  }
+
+  Bookings {
+    entries: tx.all<Entry>("select * from {weighings} where job_id = any({ids}) order by id"),
+    closings: tx.all<Closing>("select * from {closings} where job_id = any({ids}) order by id"),
+  }
 }

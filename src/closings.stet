@@ -8,6 +8,7 @@ import server/row
 import server/verbs { Verbs }
 import ./access { Clerk, Manager }
 import ./book { Closing }
+import ./bookings
 import ./jobs
 import ./reports { Remark }
 
@@ -51,7 +52,7 @@ fn close_job(
     fail error.conflict("weigh or reject this job's reports first", code: "reports_pending")
   }
 
-  booked = jobs.load_book(edit tx, clerk.user, job)
+  booked = bookings.load_book(edit tx, clerk.user, job)
   settled = booked.settle(job.terms)
   corrected_on = jobs.last_correction_day(edit tx, clerk.user, job)
   day = jobs.booking_day(edit tx, clerk, job, follows: [booked.last_entry_day(), corrected_on])

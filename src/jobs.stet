@@ -1,6 +1,5 @@
 // A job is one process, done on one yarn by one workshop.
 import error
-import format { Flat }
 import json { Json }
 import sql { Row }
 import time { Date }
@@ -10,23 +9,21 @@ import server/row
 import server/row_ids { Id }
 import server/verbs { Verbs }
 import ./access { Clerk, Jobs, User }
-import ./balance { Balance }
-import ./book { Book, Closing, DispatchView, Entry }
-import ./bookings { Bookings }
+import ./book { Book }
 import ./calendar
-import ./hand_overs { LinkedEntry }
+import ./corrections
 import ./inputs { Name, Paging }
 import ./processes { Process }
-import ./settlement { Price, Settlement, Terms }
+import ./settlement { Price, Terms }
 import ./workshops { Workshop }
 
 pub fn add_routes(edit router: http.Router<access.Bearer>) {
   router.query("GET /jobs", list_jobs)
   router.change("POST /jobs", open_job)
-  router.with(long_read, group => group.query("GET /jobs/:id", show_job))
 }
 
-// A job with 100,000 hand-overs takes more than the usual 250 ms at a stretch.
+// The page or the trail of a job with 100,000 hand-overs takes more than the usual 250 ms at a
+// stretch.
 pub const long_read = http.Options { cpu: 1s }
 
 pub data Job { id: Id<Jobs>, workshop_id: Int, process: Process, yarn: Text, terms: Terms }
@@ -34,22 +31,13 @@ pub Job is Json
 pub Job is Row
 
 // The jobs that the user may see, with the yarn and the price that they have now.
-pub fn current(user: User) -> sql.Rows<Job> { corrected_by(user, access.visible_corrections(user)) }
+pub fn current(user: User) -> sql.Rows<Job> {
+  corrections.applied_to_jobs(user, access.visible_corrections(user))
+}
 
 // The same jobs, as they were when `day` began.
 pub fn before(user: User, day: Date) -> sql.Rows<Job> {
-  corrected_by(user, access.visible_corrections(user).where("booked_on < {day}"))
-}
-
-fn corrected_by(user: User, corrections: sql.Rows<access.Corrections>) -> sql.Rows<Job> {
-  """
-    select job.id, job.workshop_id, job.process, job.allowance_percent,
-      coalesce(latest.yarn, job.yarn) as yarn,
-      coalesce(latest.price_per_dry_kg, job.price_per_dry_kg) as price_per_dry_kg
-    from {access.visible_jobs(user)} left join lateral (
-      select * from {corrections} where correction.job_id = job.id
-      order by booked_on desc, id desc limit 1) latest on true
-    """
+  corrections.applied_to_jobs(user, access.visible_corrections(user).where("booked_on < {day}"))
 }
 
 // Another workshop's job gets 404, as if it didn't exist.
@@ -112,26 +100,6 @@ fn closings_in_force(user: User) -> sql.Rows<access.Closings> {
   access.visible_closings(user).where("reopened_on is null")
 }
 
-pub fn load_book(edit tx: Tx, user: User, job: Job) -> Book {
-  var books = load_bookings(edit tx, user, [job]).by_job()
-  books.swap_remove(job.id.value) else Book {}
-}
-
-// Leaves out what was booked on `until` or later.
-pub fn load_bookings(edit tx: Tx, user: User, wanted: [Job], until: Date? = none) -> Bookings {
-  ids = wanted.map(job => job.id.value)
-  var weighings = access.visible_weighings(user), closings = access.visible_closings(user)
-  if until is some(day) {
-    weighings = weighings.where("booked_on < {day}")
-    closings = closings.where("booked_on < {day}")
-  }
-
-  Bookings {
-    entries: tx.all<Entry>("select * from {weighings} where job_id = any({ids}) order by id"),
-    closings: tx.all<Closing>("select * from {closings} where job_id = any({ids}) order by id"),
-  }
-}
-
 pub type Status = open | closed
 
 pub fn Status.of(booked: Book) -> Status {
@@ -168,57 +136,4 @@ fn open_job(clerk: Clerk, edit tx: Tx, new: NewJob) -> Created<Job> {
     values ({workshop.id}, {new.process}, {new.yarn}, {allowance}, {new.price_per_dry_kg})
     returning *
     """)))
-}
-
-data CorrectionView {
-  booked_on: Date,
-  booked_by: Int,
-  old_yarn: Text,
-  old_price_per_dry_kg: Price,
-  yarn: Text,
-  price_per_dry_kg: Price,
-}
-
-CorrectionView is Json
-CorrectionView is Row
-
-// Oldest first. A correction's row has only its new values, so the old ones are those of the one
-// before it, or else those that the job opened with.
-fn load_corrections(edit tx: Tx, user: User, job: Job) -> List<CorrectionView> {
-  tx.all<CorrectionView>("""
-    select booked_on, booked_by, correction.yarn, correction.price_per_dry_kg,
-      coalesce(lag(correction.yarn) over in_order, job.yarn) as old_yarn,
-      coalesce(lag(correction.price_per_dry_kg) over in_order, job.price_per_dry_kg)
-        as old_price_per_dry_kg
-    from {access.visible_corrections(user)} join {access.visible_jobs(user)} on job.id = job_id
-    where job_id = {job.id}
-    window in_order as (order by booked_on, correction.id)
-    order by booked_on, correction.id
-    """)
-}
-
-data JobDetail is Json {
-  job: Flat<Job>,
-  status: Status,
-  balance: Balance,
-  if_closed_now: Settlement?,
-  dispatches: List<DispatchView>,
-  weighings: List<LinkedEntry>,
-  closings: List<Closing>,
-  corrections: List<CorrectionView>,
-}
-
-fn show_job(user: User, edit tx: Tx, id: Int) -> JobDetail {
-  job = find(edit tx, user, id)
-  booked = load_book(edit tx, user, job)
-  JobDetail {
-    job: Flat(job),
-    status: Status.of(booked),
-    balance: booked.balance(),
-    if_closed_now: if booked.is_closed() { none } else { booked.settle(job.terms) },
-    dispatches: booked.dispatches(),
-    weighings: hand_overs.link_entries(edit tx, user, id, booked.entries),
-    closings: booked.closings,
-    corrections: load_corrections(edit tx, user, job),
-  }
 }

@@ -18,6 +18,7 @@ import ./voids
 import ./closings
 import ./reports
 import ./scales
+import ./job_pages
 import ./jobs
 import ./processes
 import ./accounts
@@ -28,6 +29,7 @@ fn add_routes(edit router: http.Router<access.Bearer>) {
   accounts.add_routes(edit router)
   processes.add_routes(edit router)
   jobs.add_routes(edit router)
+  job_pages.add_routes(edit router)
   scales.add_routes(edit router)
   reports.add_routes(edit router)
   closings.add_routes(edit router)

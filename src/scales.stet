@@ -9,6 +9,7 @@ import server/row
 import server/verbs { Verbs }
 import ./access { Clerk }
 import ./book { Book, Entry, EntryView }
+import ./bookings
 import ./hand_overs { LinkedEntry }
 import ./jobs { Job }
 import ./reports { Report }
@@ -44,7 +45,7 @@ fn weigh_return(clerk: Clerk, edit tx: Tx, id: Int, new: ReturnReading) -> Creat
   next_job = new.to_job_id.map(next_id => find_next_job(edit tx, clerk, report, next_id))
   day = jobs.shared_booking_day(edit tx, clerk, job, next_job)
 
-  earlier = jobs.load_book(edit tx, clerk.user, job)
+  earlier = bookings.load_book(edit tx, clerk.user, job)
   returned = add_entry(edit tx, clerk, job, report, new.reading.value, day)
   if not new.accept_surplus { refuse_surplus(earlier, returned) }
   tx.save(access.reports_to_decide(clerk), report, Report { ..report, status: :weighed })

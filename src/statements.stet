@@ -7,6 +7,7 @@ import server/db { Tx }
 import server/http
 import server/verbs { Verbs }
 import ./access { User }
+import ./bookings
 import ./calendar
 import ./jobs { Job }
 import ./monthly { Figures }
@@ -52,7 +53,7 @@ fn load_statement(edit tx: Tx, user: User, id: Int, month: YearMonth, is_final: 
   days = Period { start: month.first_day(), end: next_month.first_day() }
 
   unsettled = unsettled_jobs(edit tx, user, workshop, days)
-  rows = jobs.load_bookings(edit tx, user, unsettled, until: days.end)
+  rows = bookings.load(edit tx, user, unsettled, until: days.end)
   Statement { workshop, month, is_final, figures: Flat(Figures.of(id, unsettled, rows, days)) }
 }
 

@@ -8,6 +8,7 @@ import server/http
 import server/verbs { Verbs }
 import ./access { Clerk }
 import ./book { Entry }
+import ./bookings
 import ./hand_overs { LinkedEntry }
 import ./jobs { Job }
 
@@ -45,7 +46,7 @@ fn void_weighing(
 // If the job now has a surplus, the wrong dispatch was probably voided, and that would hide a real
 // loss. A refusal undoes the void.
 fn refuse_surplus(edit tx: Tx, clerk: Clerk, job: Job) {
-  left = jobs.load_book(edit tx, clerk.user, job)
+  left = bookings.load_book(edit tx, clerk.user, job)
   if not left.is_within_rounding() {
     fail error.conflict(
       "that would leave job {job.id.value} with a surplus of {left.balance().surplus} dry grams",
