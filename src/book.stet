@@ -11,7 +11,7 @@ import ./settlement { Settlement, Terms }
 import ./weighing { Weighing }
 
 // `weighed_on` is the clerk's date, which says which dispatch is oldest. `booked_on` is the day
-// that the entry was made, by `jobs.booking_day`.
+// that the entry was made, by `dating.booking_day`.
 pub data Entry {
   id: Int,
   job_id: Int,
@@ -51,15 +51,6 @@ pub Closing is Row
 pub data Book { entries: List<Entry> = [], closings: List<Closing> = [] }
 
 pub fn Book.is_closed(self) -> Bool { @closings.any(closing => closing.reopened_on is none) }
-
-// Returns the last day when a weighing was booked or voided.
-pub fn Book.last_entry_day(self) -> Date? {
-  claim every entry in @entries {
-    result is some(last) and entry.booked_on <= last and (entry.voided_on else last) <= last
-  }
-
-  @entries.map(entry => max(entry.booked_on, entry.voided_on else entry.booked_on)).max()
-}
 
 // Returns the book as it stood when `day` began.
 pub fn Book.before(self, day: Date) -> Book {

@@ -9,6 +9,7 @@ import server/verbs { Verbs }
 import ./access { Clerk, Manager }
 import ./book { Closing }
 import ./bookings
+import ./dating
 import ./jobs
 import ./reports { Remark }
 
@@ -54,8 +55,7 @@ fn close_job(
 
   booked = bookings.load_book(edit tx, clerk.user, job)
   settled = booked.settle(job.terms)
-  corrected_on = jobs.last_correction_day(edit tx, clerk.user, job)
-  day = jobs.booking_day(edit tx, clerk, job, follows: [booked.last_entry_day(), corrected_on])
+  day = dating.booking_day(edit tx, clerk, :closing(booked), job)
   row.required(tx.execute_one<Closing>("""
     insert into {access.closings_to_book(clerk)}
       (job_id, lost_grams, allowed_grams, excess_grams, charge, booked_on, booked_by)
@@ -70,7 +70,7 @@ fn close_job(
 fn reopen_job(manager: Manager, edit tx: Tx, id: Int) -> Closing {
   clerk = manager.clerk
   job = jobs.find(edit tx, clerk.user, id)
-  day = jobs.booking_day(edit tx, clerk, job)
+  day = dating.booking_day(edit tx, clerk, :reopening, job)
   reopened = tx.execute_one<Closing>("""
     update {access.closings_to_book(clerk)}
     set reopened_on = {day}, reopened_by = {clerk.user.account_id}

@@ -8,6 +8,7 @@ import server/db { Tx }
 import server/http
 import server/verbs { Verbs }
 import ./access { Manager, User }
+import ./dating
 import ./inputs { Name }
 import ./jobs { Job }
 import ./settlement { Price }
@@ -26,8 +27,7 @@ fn correct_job(manager: Manager, edit tx: Tx, id: Int, new: Correction) -> Job {
 
   clerk = manager.clerk
   job = jobs.find_open(edit tx, clerk.user, id)
-  corrected_on = jobs.last_correction_day(edit tx, clerk.user, job)
-  day = jobs.booking_day(edit tx, clerk, job, follows: [corrected_on])
+  day = dating.booking_day(edit tx, clerk, :correction, job)
   tx.execute("""
     insert into {access.corrections_to_book(manager)}
       (job_id, yarn, price_per_dry_kg, booked_on, booked_by)

@@ -10,7 +10,6 @@ import server/row_ids { Id }
 import server/verbs { Verbs }
 import ./access { Clerk, Jobs, User }
 import ./book { Book }
-import ./calendar
 import ./corrections
 import ./inputs { Name, Paging }
 import ./processes { Process }
@@ -52,48 +51,6 @@ pub fn find_open(edit tx: Tx, user: User, id: Int) -> Job {
   }
 
   job
-}
-
-data DateLimits is Row {
-  final_through: Date?,
-  last_closed_or_reopened: Date?,
-  last_weighed_or_voided: Date?,
-}
-
-// Returns the date for something that's booked on the job now. Statements and the order of
-// dispatches need a job's dates never to go back. A weighing that was voided on its own day affects
-// neither, so it holds nothing back, unless the caller gives its date in `follows`. Nor does a
-// correction.
-pub fn booking_day(edit tx: Tx, clerk: Clerk, job: Job, follows: [Date?] = []) -> Date {
-  limits = row.required(tx.one<DateLimits>("""
-    select final_through, (
-        select max(greatest(booked_on, reopened_on)) from {access.visible_closings(clerk.user)}
-        where job_id = {job.id}
-      ) as last_closed_or_reopened, (
-        select max(greatest(booked_on, voided_on)) from {access.visible_weighings(clerk.user)}
-        where job_id = {job.id} and voided_on is distinct from booked_on
-      ) as last_weighed_or_voided
-    from {access.visible_workshops(clerk.user)} where id = {job.workshop_id}
-    """))
-
-  var earlier: List<Date?> = [limits.last_closed_or_reopened, limits.last_weighed_or_voided]
-  earlier.extend(follows)
-  calendar.day_to_book(calendar.today(), limits.final_through, earlier)
-}
-
-// A correction that was dated before this day wouldn't be the latest, and a closing would be on a
-// statement that shows another price than it charged.
-pub fn last_correction_day(edit tx: Tx, user: User, job: Job) -> Date? {
-  tx.one<Date>("""
-    select booked_on from {access.visible_corrections(user)} where job_id = {job.id}
-    order by booked_on desc limit 1
-    """)
-}
-
-// The halves of a hand-over are booked on one day, which has to suit the `other` job too.
-pub fn shared_booking_day(edit tx: Tx, clerk: Clerk, job: Job, other: Job?) -> Date {
-  day = booking_day(edit tx, clerk, job)
-  if other is some(other_job) { max(day, booking_day(edit tx, clerk, other_job)) } else { day }
 }
 
 fn closings_in_force(user: User) -> sql.Rows<access.Closings> {

@@ -10,6 +10,7 @@ import server/verbs { Verbs }
 import ./access { Clerk }
 import ./book { Book, Entry, EntryView }
 import ./bookings
+import ./dating
 import ./hand_overs { LinkedEntry }
 import ./jobs { Job }
 import ./reports { Report }
@@ -29,7 +30,7 @@ data Reading is Json {
 
 fn weigh_dispatch(clerk: Clerk, edit tx: Tx, id: Int, reading: Reading) -> Created<EntryView> {
   job = jobs.find_open(edit tx, clerk.user, id)
-  day = jobs.booking_day(edit tx, clerk, job)
+  day = dating.booking_day(edit tx, clerk, :weighing, job)
   Created(add_entry(edit tx, clerk, job, none, reading, day).view())
 }
 
@@ -43,7 +44,7 @@ fn weigh_return(clerk: Clerk, edit tx: Tx, id: Int, new: ReturnReading) -> Creat
   report = reports.find_pending(edit tx, clerk.user, id)
   job = jobs.find_open(edit tx, clerk.user, report.job_id)
   next_job = new.to_job_id.map(next_id => find_next_job(edit tx, clerk, report, next_id))
-  day = jobs.shared_booking_day(edit tx, clerk, job, next_job)
+  day = dating.booking_day(edit tx, clerk, :weighing, job, next_job)
 
   earlier = bookings.load_book(edit tx, clerk.user, job)
   returned = add_entry(edit tx, clerk, job, report, new.reading.value, day)
@@ -85,11 +86,11 @@ fn add_entry(
   job: Job,
   report: Report?,
   reading: Reading,
-  today: Date,
+  booked_on: Date,
 ) -> Entry {
   kind = report?.kind else Kind.dispatch
-  weighed_on = reading.weighed_on else today
-  error.check(weighed_on <= today, "weighed_on can't be in the future")
+  weighed_on = reading.weighed_on else booked_on
+  error.check(weighed_on <= booked_on, "weighed_on can't be in the future")
   error.check(
     reading.packaging_grams < reading.gross_grams,
     "packaging_grams must be less than gross_grams",
@@ -101,7 +102,7 @@ fn add_entry(
        weighed_on, booked_on, booked_by)
     values
       ({job.id}, {report?.id}, {kind}, {reading.gross_grams}, {reading.packaging_grams},
-       {reading.moisture_percent}, {weighed_on}, {today}, {clerk.user.account_id})
+       {reading.moisture_percent}, {weighed_on}, {booked_on}, {clerk.user.account_id})
     returning *
     """))
 }

@@ -9,6 +9,7 @@ import server/verbs { Verbs }
 import ./access { User }
 import ./bookings
 import ./calendar
+import ./dating
 import ./jobs { Job }
 import ./monthly { Figures }
 import ./period { Period }
@@ -37,7 +38,7 @@ fn show_statement(user: User, id: Int, month: YearMonth) -> Statement {
 // back afterward.
 fn make_final_if_over(edit tx: Tx, user: User, id: Int, month: YearMonth) -> Bool {
   final_through = workshops.final_through(edit tx, user, id)
-  if month.first_day() > calendar.day_to_book(calendar.today(), final_through, []) {
+  if month.first_day() > dating.day_to_book(calendar.today(), final_through, []) {
     fail error.not_found("that month hasn't begun")
   }
 

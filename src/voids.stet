@@ -9,6 +9,7 @@ import server/verbs { Verbs }
 import ./access { Clerk }
 import ./book { Entry }
 import ./bookings
+import ./dating
 import ./hand_overs { LinkedEntry }
 import ./jobs { Job }
 
@@ -35,7 +36,7 @@ fn void_weighing(
     fail error.conflict("that weighing has already been voided", code: "already_voided")
   }
 
-  day = jobs.shared_booking_day(edit tx, clerk, job, other_job)
+  day = dating.booking_day(edit tx, clerk, :void, job, other_job)
   voided = void_entry(edit tx, clerk, entry, day)
   other_voided = other_half.map(other => void_entry(edit tx, clerk, other, day))
   sent_to: Job? = if entry.is_dispatch() { job } else { other_job }
