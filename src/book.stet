@@ -189,28 +189,8 @@ pub fn Book.balance(self) -> Balance {
   if @is_closed() { open.closed() } else { open }
 }
 
-// Whether `back` could be this job's own fiber. Rounding alone can add a gram for each weighing.
-pub fn Book.has_room_for(self, back: Weighing) -> Bool {
-  // The job's whole surplus stays within that, however many returns it's spread over.
-  spec weighed = @weighed(entry => entry.voided_on is none)
-  claim if result {
-    weighed.goods + weighed.waste + back.dry_grams() - weighed.sent
-      <= @entries.count(entry => entry.voided_on is none) + 1
-  }
-
-  // There's always room for fiber that really is out, by the readings with nothing rounded.
-  claim if back.exact_fiber() <= @exact_fiber_missing() { result }
-
-  open = Balance.of(@weighings())
-  rounding = @counted().size + 1
-  prove (open.surplus - open.held) * 10_000 + @exact_fiber_missing() <= (rounding - 1) * 10_000 by {
-    rounding_adds_a_gram_each(@entries)
-  }
-
-  open.surplus + back.dry_grams() <= open.held + rounding
-}
-
-// Whether the job's surplus, if it has one, could be rounding alone.
+// Whether the job's surplus, if it has one, could be rounding alone, which can add a gram for each
+// weighing that counts.
 pub fn Book.is_within_rounding(self) -> Bool {
   spec weighed = @weighed(entry => entry.voided_on is none)
   claim result == (weighed.surplus() <= @entries.count(entry => entry.voided_on is none))
@@ -220,6 +200,25 @@ pub fn Book.is_within_rounding(self) -> Bool {
 
   proof rounding_adds_a_gram_each(@entries)
   @balance().surplus <= @entries.count(entry => entry.voided_on is none)
+}
+
+// What that check means for a return, `back`, in terms of the book that it was added to.
+pub proof fn room_for_a_return(earlier: Book, back: Entry, later: Book) {
+  require not back.is_dispatch() and back.voided_on is none
+  require later.entries == earlier.entries + [back]
+
+  // The job's whole surplus stays within rounding, however many returns it's spread over.
+  spec weighed = earlier.weighed(entry => entry.voided_on is none)
+  claim if later.is_within_rounding() returns true {
+    weighed.goods + weighed.waste + back.dry_grams() - weighed.sent
+      <= earlier.entries.count(entry => entry.voided_on is none) + 1
+  }
+
+  // There's always room for fiber that really is out, by the readings with nothing rounded.
+  claim if back.weighing.value.exact_fiber() <= earlier.exact_fiber_missing()
+      and later.is_within_rounding() returns passes {
+    passes
+  }
 }
 
 // Returns what closing the job would charge.

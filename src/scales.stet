@@ -8,12 +8,12 @@ import server/http { Created }
 import server/row
 import server/verbs { Verbs }
 import ./access { Clerk }
-import ./book { Book, Entry, EntryView }
-import ./bookings
+import ./book { Entry, EntryView }
 import ./dating
 import ./hand_overs { LinkedEntry }
 import ./jobs { Job }
 import ./reports { Report }
+import ./surplus
 import ./weighing { Grams, Kind, Moisture }
 
 pub fn add_routes(edit router: http.Router<access.Bearer>) {
@@ -46,9 +46,15 @@ fn weigh_return(clerk: Clerk, edit tx: Tx, id: Int, new: ReturnReading) -> Creat
   next_job = new.to_job_id.map(next_id => find_next_job(edit tx, clerk, report, next_id))
   day = dating.booking_day(edit tx, clerk, :weighing, job, next_job)
 
-  earlier = bookings.load_book(edit tx, clerk.user, job)
   returned = add_entry(edit tx, clerk, job, report, new.reading.value, day)
-  if not new.accept_surplus { refuse_surplus(earlier, returned) }
+  if not new.accept_surplus {
+    surplus.refuse_beyond_rounding(edit tx, clerk, job, extra => {
+      // What isn't surplus was held. Nothing was if the job had a surplus already.
+      grams = returned.dry_grams()
+      "that's {grams} dry grams, and only {max(grams - extra, 0)} are held"
+    })
+  }
+
   tx.save(access.reports_to_decide(clerk), report, Report { ..report, status: :weighed })
 
   next = next_job else return Created(LinkedEntry.of(returned, none))
@@ -66,17 +72,6 @@ fn find_next_job(edit tx: Tx, clerk: Clerk, report: Report, id: Int) -> Job {
   }
 
   next
-}
-
-// More than the workshop holds is usually a slip, or another job's yarn, and would hide a real
-// loss.
-fn refuse_surplus(earlier: Book, entry: Entry) {
-  if not earlier.has_room_for(entry.weighing.value) {
-    fail error.conflict(
-      "that's {entry.dry_grams()} dry grams, and only {earlier.balance().held} are held",
-      code: "more_than_held",
-    )
-  }
 }
 
 // An entry with no report is a dispatch.

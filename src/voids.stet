@@ -8,16 +8,22 @@ import server/http
 import server/verbs { Verbs }
 import ./access { Clerk }
 import ./book { Entry }
-import ./bookings
 import ./dating
 import ./hand_overs { LinkedEntry }
 import ./jobs { Job }
+import ./surplus
 
 pub fn add_routes(edit router: http.Router<access.Bearer>) {
   router.change("POST /weighings/:id/void", void_weighing)
 }
 
 data Confirmation is Json { accept_surplus: Bool? = none }
+
+// A void needs no body, but reading an empty one as a Confirmation gets 400. So the route takes its
+// body twice: as bytes, to see whether there is one, and as a record that's only read if there is.
+fn accepts_surplus(body: http.Body, confirmation: http.Later<Confirmation>) -> Bool {
+  not body.bytes.is_empty() and confirmation.read().accept_surplus == true
+}
 
 // Voiding either half of a hand-over voids both.
 fn void_weighing(
@@ -27,7 +33,7 @@ fn void_weighing(
   body: http.Body,
   confirmation: http.Later<Confirmation>,
 ) -> LinkedEntry {
-  is_confirmed = not body.bytes.is_empty() and confirmation.read().accept_surplus == true
+  is_confirmed = accepts_surplus(body, confirmation)
   entry = error.found(tx.find<Entry>(access.visible_weighings(clerk.user), id))
   job = jobs.find_open(edit tx, clerk.user, entry.job_id)
   other_half = hand_overs.find_other_half(edit tx, clerk, entry)
@@ -39,21 +45,17 @@ fn void_weighing(
   day = dating.booking_day(edit tx, clerk, :void, job, other_job)
   voided = void_entry(edit tx, clerk, entry, day)
   other_voided = other_half.map(other => void_entry(edit tx, clerk, other, day))
-  sent_to: Job? = if entry.is_dispatch() { job } else { other_job }
-  if not is_confirmed and sent_to is some(holder) { refuse_surplus(edit tx, clerk, holder) }
-  LinkedEntry.of(voided, other_voided)
-}
 
-// If the job now has a surplus, the wrong dispatch was probably voided, and that would hide a real
-// loss. A refusal undoes the void.
-fn refuse_surplus(edit tx: Tx, clerk: Clerk, job: Job) {
-  left = bookings.load_book(edit tx, clerk.user, job)
-  if not left.is_within_rounding() {
-    fail error.conflict(
-      "that would leave job {job.id.value} with a surplus of {left.balance().surplus} dry grams",
-      code: "more_than_held",
-    )
+  // Only voiding a dispatch can add to a surplus. If this is a hand-over's return, the dispatch
+  // that was voided with it is on the other job.
+  job_of_dispatch: Job? = if entry.is_dispatch() { job } else { other_job }
+  if not is_confirmed and job_of_dispatch is some(at_risk) {
+    surplus.refuse_beyond_rounding(edit tx, clerk, at_risk, extra => {
+      "that would leave job {at_risk.id.value} with a surplus of {extra} dry grams"
+    })
   }
+
+  LinkedEntry.of(voided, other_voided)
 }
 
 fn void_entry(edit tx: Tx, clerk: Clerk, entry: Entry, day: Date) -> Entry {
