@@ -11,8 +11,8 @@ import ./bookings
 import ./calendar
 import ./dating
 import ./jobs { Job }
-import ./monthly { Figures }
 import ./period { Period }
+import ./statement_figures { Figures }
 import ./workshops { Workshop }
 
 pub fn add_routes(edit router: http.Router<access.Bearer>) {
@@ -61,6 +61,13 @@ fn load_statement(edit tx: Tx, user: User, id: Int, month: YearMonth, is_final: 
 // Leaves out jobs that were closed for the whole period, and those that had nothing booked by its
 // end, so that neither old years nor later ones are read. A later correction doesn't show, or it
 // would change a final statement.
+//
+// Without `materialized`, Postgres looks up each job's first day before it drops those that were
+// closed, which is ten times as slow at a workshop with 100,000 of them.
+//
+// The first weighing is found by `limit 1`, which stops at the first row of an index. `min` would
+// read all of the job's weighings, even later ones, since `visible_weighings` is a join. Closings
+// are few, and have no index by day, so for them `min` is as good.
 fn unsettled_jobs(edit tx: Tx, user: User, workshop: Workshop, days: Period) -> List<Job> {
   tx.all<Job>("""
     with unsettled as materialized (

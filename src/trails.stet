@@ -5,7 +5,7 @@ import server/verbs { Verbs }
 import ./access { Clerk }
 import ./book { Closing }
 import ./jobs { Job }
-import ./trail { Count, Leg, Trail, TrailEntry }
+import ./trail_figures { Leg, RunningTotals, Trail, TrailEntry }
 
 pub fn add_routes(edit router: http.Router<access.Bearer>) {
   router.with(jobs.long_read, group => group.query("GET /jobs/:id/trail", show_trail))
@@ -52,24 +52,28 @@ fn joined_jobs(edit tx: Tx, clerk: Clerk, start: Job) -> List<Job> {
 
 fn load_legs(edit tx: Tx, clerk: Clerk, batch: [Job]) -> List<Leg> {
   ids = batch.map(job => job.id.value)
-  counts = count_entries(edit tx, clerk, ids)
+  totals = total_entries(edit tx, clerk, ids)
   closings =
     tx.all<Closing>("select * from {access.visible_closings(clerk.user)} where job_id = any({ids})")
-  nothing_booked = Count()
+  nothing_booked = RunningTotals()
   batch.map(
     job => Leg.of(
       job,
-      counts.get(job.id.value) else nothing_booked,
+      totals.get(job.id.value) else nothing_booked,
       closings.filter(closing => closing.job_id == job.id.value),
     )
   )
 }
 
-// A job with no entries has no count.
-fn count_entries(edit tx: Tx, clerk: Clerk, job_ids: [Int]) -> Map<Int, Count> {
+// A job with no entries has no totals.
+//
+// `is_half` looks each weighing up by one index, which its kind picks, and the lookup is null if it
+// finds nothing. `exists` would be plainer, but Postgres may answer that by reading all of the
+// mill's hand-overs, again for each load.
+fn total_entries(edit tx: Tx, clerk: Clerk, job_ids: [Int]) -> Map<Int, RunningTotals> {
   ties = access.hand_overs(clerk)
   all = access.all_weighings(clerk).where("job_id = any({job_ids})")
-  var counts = Map<Int, Count>(), unread = copy all
+  var totals = Map<Int, RunningTotals>(), unread = copy all
   loop {
     loaded = tx.all<TrailEntry>("""
       select *, case kind
@@ -81,11 +85,11 @@ fn count_entries(edit tx: Tx, clerk: Clerk, job_ids: [Int]) -> Map<Int, Count> {
       """)
 
     for one in loaded {
-      counts.get_or_insert(one.entry.value.job_id, Count()).add(one)
+      totals.get_or_insert(one.entry.job_id, RunningTotals()).add(one)
     }
 
-    if loaded.size < weighings_per_load { return counts }
-    last = loaded[loaded.size - 1].entry.value
+    if loaded.size < weighings_per_load { return totals }
+    last = loaded[loaded.size - 1].entry
     unread = all.where("(job_id, weighed_on, id) > ({last.job_id}, {last.weighed_on}, {last.id})")
   }
 }

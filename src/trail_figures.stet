@@ -48,12 +48,14 @@ pub data Leg {
 pub Leg is Json { skip tally }
 
 // `is_half` says whether it's half of a hand-over.
-pub data TrailEntry { entry: Flat<Entry>, is_half: Bool }
+pub data TrailEntry { entry: Entry, is_half: Bool }
 pub TrailEntry is Row
 
-// What a leg needs of a job's entries, which may not all fit in memory. Only the readings of those
-// that count are kept, oldest first.
-pub type Count {
+fn TrailEntry.weighing(self) -> Weighing { @entry.weighing.value }
+
+// One job's grams, added up as its entries are loaded, since those may not all fit in memory. Only
+// the weighings of those that count are kept, oldest first, for the job's balance.
+pub type RunningTotals {
   counted: ProofOnly<List<TrailEntry>> = proof_only([]),
   newest: Age? = none,
   weighings: List<Weighing> = [],
@@ -63,9 +65,9 @@ pub type Count {
   handed_on: Int = 0,
   waste: Int = 0,
 }
-  claim @weighings == @counted.map(one => one.entry.value.weighing.value)
-  claim book.all_count_in_order(@counted.map(one => one.entry.value))
-  claim @newest == @counted.last().map(one => age(one.entry.value))
+  claim @weighings == @counted.map(one => one.weighing())
+  claim book.all_count_in_order(@counted.map(one => one.entry))
+  claim @newest == @counted.last().map(one => age(one.entry))
 
   // Each counts once, either as handed over or as the mill's.
   claim @handed_in == @handed(one => one.grams_sent())
@@ -74,49 +76,48 @@ pub type Count {
   claim @to_mill + @handed_on == balance.grams_of_goods(@weighings)
   claim @waste == balance.grams_of_waste(@weighings)
 
-spec fn Count.handed(self, grams: fn(Weighing) -> Int) -> Int {
-  @counted.sum(one => if one.is_half { grams(one.entry.value.weighing.value) } else { 0 })
+spec fn RunningTotals.handed(self, grams: fn(Weighing) -> Int) -> Int {
+  @counted.sum(one => if one.is_half { grams(one.weighing()) } else { 0 })
 }
 
 type Age = (Date, Int)
 
 fn age(entry: Entry) -> Age { (entry.weighed_on, entry.id) }
 
-pub fn Count.new() -> Count {
+pub fn RunningTotals.new() -> RunningTotals {
   claim result.counted == []
 
-  Count {}
+  RunningTotals {}
 }
 
 // Entries have to be added oldest first.
-pub fn Count.add(edit self, next: TrailEntry) {
-  require not (@newest is some(newest) and age(next.entry.value) <= newest)
-  claim @counted
-    == if next.entry.value.voided_on is none { old @counted + [next] } else { old @counted }
+pub fn RunningTotals.add(edit self, next: TrailEntry) {
+  require not (@newest is some(newest) and age(next.entry) <= newest)
+  claim @counted == if next.entry.voided_on is none { old @counted + [next] } else { old @counted }
 
-  entry = next.entry.value
+  entry = next.entry
   if entry.voided_on is not none { return }
 
   @counted = proof_only(@counted + [next])
   @newest = age(entry)
-  @weighings.push(entry.weighing.value)
+  @weighings.push(next.weighing())
   grams = entry.dry_grams()
-  match entry.weighing.value.kind {
+  match next.weighing().kind {
     :dispatch => if next.is_half { @handed_in += grams } else { @from_mill += grams }
     :waste => @waste += grams
     else => if next.is_half { @handed_on += grams } else { @to_mill += grams }
   }
 }
 
-pub fn Leg.of(job: Job, count: Count, closings: List<Closing>) -> Leg {
+pub fn Leg.of(job: Job, totals: RunningTotals, closings: List<Closing>) -> Leg {
   // The balance is the one that the job's page has.
-  spec booked = Book { entries: count.counted.map(one => one.entry.value), closings }
+  spec booked = Book { entries: totals.counted.map(one => one.entry), closings }
   claim result.job.value == job and result.balance == booked.balance()
   claim (result.status is :closed) == booked.is_closed()
 
-  claim result.handed_in == count.handed_in and result.handed_on == count.handed_on
-  claim result.tally.from_mill == count.from_mill and result.tally.to_mill == count.to_mill
-  claim result.tally.waste == count.waste
+  claim result.handed_in == totals.handed_in and result.handed_on == totals.handed_on
+  claim result.tally.from_mill == totals.from_mill and result.tally.to_mill == totals.to_mill
+  claim result.tally.waste == totals.waste
   claim result.tally.rounding == result.handed_on - result.handed_in
   claim result.tally.held == result.balance.held
     and result.tally.lost == result.balance.lost
@@ -133,23 +134,23 @@ pub fn Leg.of(job: Job, count: Count, closings: List<Closing>) -> Leg {
 
   proof book.already_counted(booked)
   in_force = closings.first_where(closing => closing.reopened_on is none)
-  open = Balance.of(count.weighings)
+  open = Balance.of(totals.weighings)
   balance = if in_force is none { open } else { open.closed() }
   Leg {
     job: Flat(job),
     status: if in_force is none { :open } else { :closed },
     balance,
-    handed_in: count.handed_in,
-    handed_on: count.handed_on,
+    handed_in: totals.handed_in,
+    handed_on: totals.handed_on,
     charge: if in_force is some(closing) { closing.settlement.value.charge } else { 0 },
     tally: Tally {
-      from_mill: count.from_mill,
+      from_mill: totals.from_mill,
       surplus: balance.surplus,
-      to_mill: count.to_mill,
-      waste: count.waste,
+      to_mill: totals.to_mill,
+      waste: totals.waste,
       held: balance.held,
       lost: balance.lost,
-      rounding: count.handed_on - count.handed_in,
+      rounding: totals.handed_on - totals.handed_in,
     },
   }
 }
