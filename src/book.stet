@@ -50,7 +50,15 @@ pub Closing is Row
 
 pub data Book { entries: List<Entry> = [], closings: List<Closing> = [] }
 
-pub fn Book.is_closed(self) -> Bool { @closings.any(closing => closing.reopened_on is none) }
+pub fn Book.closing_in_force(self) -> read Closing? {
+  @closings.first_where(closing => closing.reopened_on is none)
+}
+
+pub fn Book.is_closed(self) -> Bool {
+  claim result == any closing in @closings { closing.reopened_on is none }
+
+  @closing_in_force() is not none
+}
 
 // Returns the book as it stood when `day` began.
 pub fn Book.before(self, day: Date) -> Book {

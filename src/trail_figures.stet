@@ -133,16 +133,22 @@ pub fn Leg.of(job: Job, totals: RunningTotals, closings: List<Closing>) -> Leg {
   }
 
   proof book.already_counted(booked)
-  in_force = closings.first_where(closing => closing.reopened_on is none)
+
+  // The entries weren't kept, but the closings are enough to say whether the job is closed.
+  ending = Book { closings }
   open = Balance.of(totals.weighings)
-  balance = if in_force is none { open } else { open.closed() }
+  balance = if ending.is_closed() { open.closed() } else { open }
   Leg {
     job: Flat(job),
-    status: if in_force is none { :open } else { :closed },
+    status: Status.of(ending),
     balance,
     handed_in: totals.handed_in,
     handed_on: totals.handed_on,
-    charge: if in_force is some(closing) { closing.settlement.value.charge } else { 0 },
+    charge: if ending.closing_in_force() is some(closing) {
+      closing.settlement.value.charge
+    } else {
+      0
+    },
     tally: Tally {
       from_mill: totals.from_mill,
       surplus: balance.surplus,
