@@ -2,21 +2,14 @@ import json
 import keys
 import sql
 import server/scenarios { Reply, day, move_clock }
-import ./mill { OpenJob, admin, lost_allowed_charge, reading, with_server }
+import ./mill { OpenJob, admin, lost_allowed_charge, reading, with_server, yarn_and_price }
 
 with scenarios
 with Keys, keys.KeyChecks = mill.fake_keys()
 
-// Opens a job at a new workshop, as "2/28 nvy" at 1500 with 2% allowed.
+// Its yarn should have been "2/28 navy", and its price 150.
 fn open_mistyped(name: Str) -> OpenJob {
-  _ = admin().put("/processes/knitting", `{"allowance_percent":2}`)
-  (clerk, workshop) = (mill.clerk(), mill.workshop(name))
-  body = json.object()
-    .put("workshop_id", workshop.id)
-    .put("process", "knitting")
-    .put("yarn", "2/28 nvy")
-    .put("price_per_dry_kg", 1500)
-  OpenJob { id: clerk.post("/jobs", body.finish()).int_at("id"), clerk, workshop }
+  mill.first_job(name, "knitting", "2", yarn: "2/28 nvy", price: "1500")
 }
 
 // It was sent 8,500 dry grams, and 8,100 came back.
@@ -25,11 +18,6 @@ fn mistyped_job() -> OpenJob {
   _ = job.dispatch(reading(10_000, "15"))
   _ = job.bring_back("panels", reading(9000, "10"))
   job
-}
-
-// `job` is the path to a job in the reply, with its dot.
-fn yarn_and_price(reply: Reply, job: Str = "") -> Text {
-  "{reply.text_at("{job}yarn")} at {reply.json_at("{job}terms.price_per_dry_kg")}"
 }
 
 test "a corrected price is for the whole job" {

@@ -40,39 +40,49 @@ pub fn make_token(maker: TestClient, id: Int) -> Person {
   holder(id, maker.post("/accounts/{id}/token", ""))
 }
 
-// `maker` adds an account, and makes its token.
-pub fn hire(maker: TestClient, role: Str, workshop_id: Int? = none) -> Person {
-  make_token(maker, maker.post("/accounts", new_account(role, role, workshop_id)).int_at("id"))
+// `maker` adds an account, and makes its token. With no `name`, it's named after its role.
+pub fn hire(maker: TestClient, role: Str, workshop_id: Int? = none, name: Str? = none) -> Person {
+  added = maker.post("/accounts", new_account(name else role, role, workshop_id))
+  make_token(maker, added.int_at("id"))
 }
 
-fn sign_up(name: Str, role: Str, workshop_id: Int?) -> TestClient {
-  id = admin().post("/accounts", new_account(name, role, workshop_id)).int_at("id")
-  with_token(name, admin().post("/accounts/{id}/token", "").text_at("token"))
-}
-
-pub fn clerk() -> TestClient { sign_up("clerk", "clerk", none) }
-pub fn manager() -> TestClient { sign_up("manager", "manager", none) }
+pub fn clerk() -> TestClient { hire(admin(), "clerk").client }
+pub fn manager() -> TestClient { hire(admin(), "manager").client }
 
 pub data Subcontractor { id: Int, client: TestClient }
 
 // Adds a workshop, and an account for it.
 pub fn workshop(name: Str) -> Subcontractor {
   id = admin().post("/workshops", json.object().put("name", name).finish()).int_at("id")
-  Subcontractor { id, client: sign_up(name, "workshop", id) }
+  Subcontractor { id, client: hire(admin(), "workshop", id, name).client }
 }
 
 pub data OpenJob { id: Int, clerk: TestClient, workshop: Subcontractor }
 
-// Opens a job at a new workshop. A dry gram costs 0.15.
-fn first_job(name: Str, process: Str, allowance_percent: Str) -> OpenJob {
+// Opens a job at a new workshop, with a new clerk. At the usual price, a dry gram costs 0.15.
+pub fn first_job(
+  name: Str,
+  process: Str,
+  allowance_percent: Str,
+  yarn: Str? = none,
+  price: Str = "150",
+) -> OpenJob {
   _ = admin().put("/processes/{process}", "\{\"allowance_percent\":{allowance_percent}\}")
   (opener, contractor) = (clerk(), workshop(name))
-  body = json.object()
-    .put("workshop_id", contractor.id)
-    .put("process", process)
-    .put("yarn", "2/28 for {name}")
-    .put("price_per_dry_kg", 150)
-    .finish()
+  open_job(opener, contractor, process, yarn else "2/28 for {name}", price)
+}
+
+fn open_job(
+  opener: TestClient,
+  contractor: Subcontractor,
+  process: Str,
+  yarn: Str,
+  price: Str,
+) -> OpenJob {
+  body = """
+    \{"workshop_id":{contractor.id},"process":"{process}","yarn":{json.quote(yarn)},
+    "price_per_dry_kg":{price}\}
+    """
   OpenJob { id: opener.post("/jobs", body).int_at("id"), clerk: opener, workshop: contractor }
 }
 
@@ -88,10 +98,7 @@ pub fn three_jobs() -> (OpenJob, OpenJob, OpenJob) {
 
 // Opens a second job at the same workshop.
 pub fn OpenJob.another(self, process: Str = "knitting", price: Str = "150") -> OpenJob {
-  body = """
-    \{"workshop_id":{@workshop.id},"process":"{process}","yarn":"grey","price_per_dry_kg":{price}\}
-    """
-  OpenJob { ..self, id: @clerk.post("/jobs", body).int_at("id") }
+  open_job(@clerk, @workshop, process, "grey", price)
 }
 
 // The body of a weighing, with 400 grams of packaging on top of `net_grams`.
@@ -146,6 +153,11 @@ pub fn conflict(reply: Reply) -> Text {
 pub fn OpenJob.correct(self, body: Str) -> Reply { admin().post("/jobs/{@id}/correct", body) }
 
 pub fn OpenJob.close(self) -> Reply { @clerk.post("/jobs/{@id}/close", "") }
+
+// `job` is the path to a job in the reply, with its dot.
+pub fn yarn_and_price(reply: Reply, job: Str = "") -> Text {
+  "{reply.text_at("{job}yarn")} at {reply.json_at("{job}terms.price_per_dry_kg")}"
+}
 
 pub fn lost_allowed_charge(closing: Reply) -> Text {
   ["lost_grams", "allowed_grams", "charge"].map(name => closing.json_at(name)).join(" ")

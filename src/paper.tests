@@ -8,7 +8,7 @@ import time
 import server/db
 import server/scenarios { Reply, day, kill, move_clock, start }
 import server/test_db
-import ./mill { OpenJob, admin, reading, with_server }
+import ./mill { OpenJob, admin, reading, with_server, yarn_and_price }
 
 with scenarios
 with Keys, keys.KeyChecks = mill.fake_keys()
@@ -93,11 +93,6 @@ fn Paper.excess_cents(self) -> Int {
 }
 
 fn Paper.label(self) -> Text { "{@yarn.name} at {decimal(@terms.price)}" }
-
-// `job` is the path to a job in the reply, with its dot.
-fn label_at(reply: Reply, job: Str = "") -> Text {
-  "{reply.text_at("{job}yarn")} at {reply.json_at("{job}terms.price_per_dry_kg")}"
-}
 
 fn decimal(hundredths: Int) -> Text { "{hundredths / 100}.{(hundredths % 100).zero_pad(2)}" }
 
@@ -237,7 +232,7 @@ fn Paper.correct(edit self, yarn: Yarn?, price: Price?, latest_month: Str) {
 
   @yarn = yarn else @yarn
   @terms.price = price else @terms.price
-  expect label_at(reply) == @label()
+  expect yarn_and_price(reply) == @label()
   @labels.push(Label { text: @label(), earliest_month: this_month(), latest_month })
 }
 
@@ -266,7 +261,7 @@ fn Paper.check_corrections(self, page: Reply) {
 
 fn Paper.check_page(self) {
   page = @job.show()
-  expect label_at(page) == @label()
+  expect yarn_and_price(page) == @label()
   @check_corrections(page)
   @check_grams(name => page.int_at("balance.{name}"))
   expect page.int_at("balance.held") == @held()
@@ -315,7 +310,7 @@ fn check_trail(trail: Reply, joined: [Paper]) {
   expect trail.int_at("jobs.size") == joined.size
   for at, paper in joined {
     expect trail.int_at("jobs.{at}.id") == paper.job.id
-    expect label_at(trail, "jobs.{at}.") == paper.label()
+    expect yarn_and_price(trail, "jobs.{at}.") == paper.label()
     expect trail.int_at("jobs.{at}.handed_in") == paper.handed_in()
     expect trail.int_at("jobs.{at}.handed_on") == paper.handed_on()
     expect cents_at(trail, "jobs.{at}.charge") == (paper.charged else 0)
@@ -393,7 +388,7 @@ fn Paper.check_label(self, statement: Reply) {
   surely_made = @labels.count(label => label.latest_month <= month)
   maybe_made = @labels.find_where(label => label.earliest_month > month) else @labels.size
   expect @labels[surely_made - 1..maybe_made].any(
-    label => label.text == label_at(statement, "{line}.")
+    label => label.text == yarn_and_price(statement, "{line}.")
   )
 
   price = cents_at(statement, "{line}.terms.price_per_dry_kg")

@@ -58,9 +58,8 @@ test "a statement is for a month that has begun" {
 test "a statement adds up its jobs, and one job's surplus doesn't cover another's loss" {
   with_server(() => {
     first = mill.knitting_job()
-    body = `{"workshop_id":1,"process":"knitting","yarn":"grey","price_per_dry_kg":100}`
     for net_grams in [1100, 900] {
-      job = mill.OpenJob { ..first, id: first.clerk.post("/jobs", body).int_at("id") }
+      job = first.another(price: "100")
       _ = job.dispatch(reading(1000))
       _ = job.bring_back("waste", reading(10))
       _ = job.bring_back("panels", mill.accepting_surplus(reading(net_grams)))
