@@ -5,7 +5,7 @@ import server/scenarios { wait }
 import server/test_db
 import ./database
 import ./main
-import ./mill { Person, admin, hire, make_token, new_account, with_server }
+import ./mill { Person, admin, conflict, hire, make_token, new_account, with_server }
 
 with scenarios
 with Keys, keys.KeyChecks = mill.fake_keys()
@@ -29,7 +29,7 @@ test "a token stops working once it's replaced or revoked" {
     expect admin().post("/accounts/2/token", "").status() == 201
     expect admin().delete("/accounts/3/token").status() == 204
     expect clerk.get("/workshops").status() == 401 and dyer.get("/workshops").status() == 401
-    expect admin().delete("/accounts/1/token").text_at("code") == "admin_token"
+    expect conflict(admin().delete("/accounts/1/token")) == "admin_token"
   })
 }
 
@@ -84,7 +84,7 @@ test "only the admin adds a manager, or makes another manager's token" {
     }
 
     expect status_of(other) == 200
-    expect admin().post("/accounts/1/token", "").text_at("code") == "admin_token"
+    expect conflict(admin().post("/accounts/1/token", "")) == "admin_token"
 
     added = manager.client.post("/accounts", new_account("Bo", "clerk"))
     expect added.status() == 201 and added.body == `{"id":4,"name":"Bo","role":"clerk"}`

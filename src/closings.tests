@@ -3,7 +3,7 @@ import keys
 import sql
 import tasks
 import server/scenarios { Reply }
-import ./mill { admin, reading, report_statuses, with_server }
+import ./mill { admin, conflict, reading, report_statuses, with_server }
 
 with scenarios
 with Keys, keys.KeyChecks = mill.fake_keys()
@@ -18,7 +18,7 @@ test "closing a job charges the loss beyond its allowance" {
 
     open = job.show()
     expect open.int_at("closings.size") == 0 and open.json_at("if_closed_now.charge") == "49.50"
-    expect job.workshop.client.post("/jobs/{job.id}/close", "").status() == 403
+    expect job.with_clerk(job.workshop.client).close().status() == 403
 
     closing = job.close()
     expect closing.int_at("allowed_grams") == 170 and closing.int_at("excess_grams") == 330
@@ -34,8 +34,8 @@ test "a job can't close while a report is waiting to be weighed" {
   with_server(() => {
     job = mill.knitting_job()
     _ = job.report("panels")
-    expect job.close().text_at("code") == "reports_pending"
-    _ = job.clerk.post("/reports/1/reject", `{"reason":"wrong job"}`)
+    expect conflict(job.close()) == "reports_pending"
+    _ = job.reject(1, "wrong job")
     expect job.close().status() == 200
   })
 }
@@ -53,7 +53,7 @@ test "only a job's own reports hold up its closing, and a list has only what it'
       _ = one.report("leftover_yarn")
     }
 
-    _ = job.clerk.post("/reports/2/weigh", reading(9000))
+    _ = job.weigh(2, reading(9000))
     expect listed_ids(job.clerk.get("/jobs?workshop_id=1")) == [1]
     expect listed_ids(job.clerk.get("/jobs?workshop_id=2")) == [2, 3]
     expect listed_ids(job.clerk.get("/reports?job_id=2")) == [2]
@@ -68,7 +68,7 @@ test "nothing is added to a closed job" {
     (job, other) = (mill.knitting_job(), mill.knitting_job("Others"))
     _ = job.close()
     for reply in [job.dispatch(reading(10)), job.report("waste"), job.close()] {
-      expect reply.text_at("code") == "job_closed"
+      expect conflict(reply) == "job_closed"
     }
 
     expect job.clerk.get("/jobs?status=open").int_at("items.0.id") == other.id
@@ -84,7 +84,7 @@ test "when two clerks close a job at once, it's charged once" {
   with_server(() => {
     job = mill.knitting_job()
     _ = job.dispatch(reading(1000))
-    desks = [job, mill.OpenJob { ..job, clerk: mill.clerk() }]
+    desks = [job, job.with_clerk(mill.clerk())]
     expect tasks.map_index(2, i => desks[i].close().status()).sorted() == [200, 409]
     expect job.show().int_at("closings.size") == 1
   })
@@ -104,7 +104,7 @@ test "a report that races a closing either stops it or is refused" {
 test "a dispatch that races a closing is either settled or refused" {
   with_server(() => {
     job = mill.knitting_job()
-    second_desk = mill.OpenJob { ..job, clerk: mill.clerk() }
+    second_desk = job.with_clerk(mill.clerk())
     (lost, sent) = simulate(only: [], () => {
       tasks.all(
         () => job.close().int_at("lost_grams"),
@@ -140,7 +140,7 @@ test "the database refuses a closing whose figures aren't its own job's" {
       "{mill.add_closing} 436, 18, 418, 62.70, '2027-03-01', 1",
       "closing_waits_for_reports",
     )
-    _ = job.clerk.post("/reports/{report}/reject", `{"reason":"never came"}`)
+    _ = job.reject(report)
     expect job.close().json_at("charge") == "62.70"
   })
 }
@@ -154,7 +154,7 @@ test "a manager closes a job whose workshop keeps a report pending" {
     _ = job.bring_back("panels", reading(9000))
     _ = (job.report("waste"), job.report("leftover_yarn"), job.another().report("waste"))
 
-    expect job.close().text_at("code") == "reports_pending"
+    expect conflict(job.close()) == "reports_pending"
     expect job.close_rejecting(job.clerk).status() == 403
     expect job.close_rejecting(manager, "").status() == 400
     expect report_statuses() == ["weighed", "pending", "pending", "pending"]
@@ -165,7 +165,7 @@ test "a manager closes a job whose workshop keeps a report pending" {
     after = report_statuses()
     expect after == ["weighed", "rejected: nothing arrived", "rejected: nothing arrived", "pending"]
 
-    expect manager.post("/jobs/{job.id}/reopen", "").status() == 200
+    expect job.reopen(by: manager).status() == 200
     expect report_statuses() == after
   })
 }
@@ -175,14 +175,14 @@ test "a closing doesn't reject yarn that has reached the mill" {
     (job, manager) = (mill.knitting_job(), mill.manager())
     _ = job.dispatch(reading(10_000))
     slip = job.bring_back("panels", reading(900)).int_at("id")
-    _ = job.clerk.post("/weighings/{slip}/void", "")
+    _ = job.void(slip)
     _ = job.report("waste")
 
     refused = job.close_rejecting(manager)
-    expect refused.status() == 409 and refused.text_at("code") == "reports_pending"
+    expect conflict(refused) == "reports_pending"
     expect report_statuses() == ["pending", "pending"]
 
-    _ = job.clerk.post("/reports/1/weigh", reading(9000))
+    _ = job.weigh(1, reading(9000))
     expect job.close_rejecting(manager).json_at("charge") == "120.00"
     expect report_statuses() == ["weighed", "rejected: nothing arrived"]
   })
@@ -191,17 +191,16 @@ test "a closing doesn't reject yarn that has reached the mill" {
 test "a closing's reason has a rejection's limits, and a clerk may give none" {
   with_server(() => {
     job = mill.knitting_job()
-    path = "/jobs/{job.id}/close"
     for reason in [`""`, json.quote("羊".repeat(1001)), "5", "false", `["why"]`] {
       body = "\{\"reject_pending\":{reason}\}"
-      expect admin().post(path, body).status() == 400
-      expect job.clerk.post(path, body).status() == 403
+      expect job.with_clerk(admin()).close(body).status() == 400
+      expect job.close(body).status() == 403
     }
 
     expect job.close_rejecting(job.clerk).status() == 403
     _ = job.report("waste")
     expect job.close_rejecting(admin(), "羊".repeat(1000)).status() == 200
-    expect job.close_rejecting(admin()).text_at("code") == "job_closed"
+    expect conflict(job.close_rejecting(admin())) == "job_closed"
     expect report_statuses() == ["rejected: {"羊".repeat(1000)}"]
   })
 }
@@ -212,9 +211,9 @@ test "a body that gives no reason makes no difference to a closing" {
     for body in ["", `{}`, `{"reject_pending":null}`, `{"note":"done"}`, "[]", "not JSON"] {
       job = model.another()
       report = job.report("waste").int_at("id")
-      expect admin().post("/jobs/{job.id}/close", body).text_at("code") == "reports_pending"
-      _ = job.clerk.post("/reports/{report}/reject", `{"reason":"never came"}`)
-      expect job.clerk.post("/jobs/{job.id}/close", body).status() == 200
+      expect conflict(job.with_clerk(admin()).close(body)) == "reports_pending"
+      _ = job.reject(report)
+      expect job.close(body).status() == 200
     }
   })
 }
@@ -225,11 +224,11 @@ test "a manager reopens a job for yarn that turns up late" {
   with_server(() => {
     job = mill.knitting_job()
     _ = job.dispatch(reading(1000))
-    expect admin().post("/jobs/1/reopen", "").text_at("code") == "job_open"
+    expect conflict(job.reopen()) == "job_open"
     expect job.close().json_at("charge") == "147.00"
 
-    expect job.clerk.post("/jobs/1/reopen", "").status() == 403
-    expect admin().post("/jobs/1/reopen", "").status() == 200
+    expect job.reopen(by: job.clerk).status() == 403
+    expect job.reopen().status() == 200
     expect job.show().int_at("balance.held") == 1000
     expect job.clerk.get("/jobs?status=open").int_at("items.size") == 1
 

@@ -2,7 +2,9 @@ import json
 import keys
 import sql
 import server/scenarios { Reply, day, move_clock }
-import ./mill { OpenJob, admin, lost_allowed_charge, reading, with_server, yarn_and_price }
+import ./mill {
+  OpenJob, admin, conflict, lost_allowed_charge, reading, with_server, yarn_and_price,
+}
 
 with scenarios
 with Keys, keys.KeyChecks = mill.fake_keys()
@@ -24,7 +26,7 @@ test "a corrected price is for the whole job" {
   with_server(() => {
     job = mistyped_job()
     expect job.show().json_at("if_closed_now.charge") == "345.00"
-    corrected = mill.manager().post("/jobs/1/correct", `{"price_per_dry_kg":150}`)
+    corrected = job.correct(`{"price_per_dry_kg":150}`, by: mill.manager())
     expect corrected.status() == 200 and corrected.text_at("yarn") == "2/28 nvy"
     expect corrected.json_at("terms") == `{"allowance_percent":2.00,"price_per_dry_kg":150.00}`
     expect corrected.body == job.clerk.get("/jobs").json_at("items.0")
@@ -64,12 +66,11 @@ test "a closed job is reopened to be corrected, and its first closing keeps its 
     job = mistyped_job()
     expect job.close().json_at("charge") == "345.00"
     for body in [`{"price_per_dry_kg":150}`, `{"yarn":"2/28 navy"}`] {
-      refused = job.correct(body)
-      expect refused.status() == 409 and refused.text_at("code") == "job_closed"
+      expect conflict(job.correct(body)) == "job_closed"
     }
 
     expect yarn_and_price(job.show()) == "2/28 nvy at 1500.00"
-    _ = (admin().post("/jobs/1/reopen", ""), job.correct(`{"price_per_dry_kg":150}`), job.close())
+    _ = (job.reopen(), job.correct(`{"price_per_dry_kg":150}`), job.close())
     page = job.show()
     expect [0, 1].map(at => page.json_at("closings.{at}.charge")) == ["345.00", "34.50"]
     march = job.statement("2027-03")
@@ -110,7 +111,7 @@ test "only a manager corrects a job" {
   with_server(() => {
     (job, body) = (mistyped_job(), `{"price_per_dry_kg":150}`)
     for caller in [job.clerk, job.workshop.client] {
-      expect caller.post("/jobs/1/correct", body).status() == 403
+      expect job.correct(body, by: caller).status() == 403
       expect caller.post("/jobs/99/correct", `{}`).status() == 403
     }
 
@@ -133,7 +134,7 @@ test "corrections leave a job's allowance and its pending reports alone" {
     expect job.show().json_at("terms") == `{"allowance_percent":2.00,"price_per_dry_kg":165.00}`
     expect mill.report_statuses() == ["weighed", "pending"]
 
-    _ = job.clerk.post("/reports/{report}/reject", `{"reason":"never came"}`)
+    _ = job.reject(report)
     expect lost_allowed_charge(job.close()) == "400 170 37.95"
   })
 }
@@ -160,7 +161,7 @@ test "each month keeps the yarn and the price that it ended with, whether or not
     _ = job.close()
     move_clock(day * 31)
     march: Text? = if each(false, true) { job.statement("2027-03").body } else { none }
-    _ = admin().post("/jobs/1/reopen", "")
+    _ = job.reopen()
     _ = job.correct(`{"price_per_dry_kg":15}`)
     move_clock(day * 29)  // It's 30 April.
     _ = job.correct(`{"price_per_dry_kg":150}`)

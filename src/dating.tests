@@ -19,7 +19,7 @@ test "a reopening is credited, even if the clock has gone back since the closing
     job = mill.knitting_job()
     _ = job.dispatch(reading(1000))
     with_fast_clock(() => { _ = job.close() })
-    reopened = admin().post("/jobs/1/reopen", "")
+    reopened = job.reopen()
 
     move_clock(day * 31)
     for month in ["2027-03", "2027-04"] {
@@ -49,13 +49,13 @@ test "nothing is dated while its job was closed, and no void before its weighing
     _ = job.dispatch(reading(1000))
     _ = job.close()
     with_fast_clock(() => {
-      _ = admin().post("/jobs/1/reopen", "")
+      _ = job.reopen()
       _ = other.dispatch(reading(10))
     })
 
     expect job.dispatch(reading(10)).text_at("booked_on") == "2027-04-01"
-    expect job.clerk.post("/weighings/1/void", "").text_at("voided_on") == "2027-04-01"
-    expect job.clerk.post("/weighings/2/void", "").text_at("voided_on") == "2027-04-01"
+    expect job.void(1).text_at("voided_on") == "2027-04-01"
+    expect other.void(2).text_at("voided_on") == "2027-04-01"
 
     // Once it's voided, a weighing from a fast clock doesn't hold the next one back.
     expect other.dispatch(reading(10)).text_at("booked_on") == "2027-03-01"
@@ -78,8 +78,8 @@ test "a report that's weighed again counts once on a statement, even if the cloc
     job = mill.knitting_job()
     _ = job.dispatch(reading(1000))
     _ = job.bring_back("panels", reading(400))
-    with_fast_clock(() => { _ = job.clerk.post("/weighings/2/void", "") })
-    _ = job.clerk.post("/reports/1/weigh", reading(410))
+    with_fast_clock(() => { _ = job.void(2) })
+    _ = job.weigh(1, reading(410))
     expect job.statement("2027-03").int_at("dry_grams.returned") == 400
   })
 }
@@ -125,7 +125,7 @@ test "a correction isn't dated while its job was closed, even if the clock has g
     job = mill.knitting_job()
     _ = (job.dispatch(reading(1000)), job.close())
     march = job.statement("2027-03").body
-    with_fast_clock(() => { _ = admin().post("/jobs/1/reopen", "") })
+    with_fast_clock(() => { _ = job.reopen() })
     expect job.correct(`{"price_per_dry_kg":10}`).status() == 200
     expect job.statement("2027-03").body == march
   })
@@ -180,7 +180,7 @@ test "the database refuses a job's dates out of order" {
       "reopening_is_dated_in_order",
     )
 
-    with_fast_clock(() => { _ = admin().post("/jobs/1/reopen", "") })
+    with_fast_clock(() => { _ = job.reopen() })
     expect mill.database_refuses(
       "{mill.add_dispatch} '2027-03-31', 1",
       "weighing_is_dated_in_order",
@@ -199,7 +199,7 @@ test "the database refuses a job's dates out of order" {
 test "the database refuses a correction's date out of order" {
   with_server(() => {
     job = mill.knitting_job()
-    _ = (job.close(), admin().post("/jobs/1/reopen", ""))
+    _ = (job.close(), job.reopen())
     expect mill.database_refuses(
       "{mill.add_correction} '2027-02-28', 1",
       "correction_is_dated_in_order",
@@ -230,12 +230,12 @@ test "a final statement stays as it was when the clock is set back into its mont
     expect march.contains(`"is_final":true`)
 
     if is_closed {
-      expect admin().post("/jobs/1/reopen", "").text_at("reopened_on") == "2027-04-01"
+      expect job.reopen().text_at("reopened_on") == "2027-04-01"
     } else {
       expect job.correct(`{"yarn":"grey"}`).text_at("yarn") == "grey"
       expect job.dispatch(reading(500)).text_at("booked_on") == "2027-04-01"
       expect job.bring_back("panels", reading(400)).text_at("booked_on") == "2027-04-01"
-      expect job.clerk.post("/weighings/1/void", "").text_at("voided_on") == "2027-04-01"
+      expect job.void(1).text_at("voided_on") == "2027-04-01"
       expect job.close().text_at("booked_on") == "2027-04-01"
     }
 

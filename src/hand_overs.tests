@@ -39,12 +39,12 @@ test "only yarn is handed over, only to another open job, and a refusal books no
     (dyer, winder, knitter) = mill.three_jobs()
     _ = knitter.dispatch(reading(1000))
     _ = knitter.close()
-    path = "/reports/{dyer.report("processed_yarn").int_at("id")}/weigh"
-    expect dyer.clerk.post(path, handing_to(reading(1000), 1)).status() == 400
-    expect dyer.clerk.post(path, handing_to(reading(1000), 99)).status() == 404
-    expect conflict(dyer.clerk.post(path, handing_to(reading(1000), 3))) == "job_closed"
+    report = dyer.report("processed_yarn").int_at("id")
+    expect dyer.weigh(report, handing_to(reading(1000), 1)).status() == 400
+    expect dyer.weigh(report, handing_to(reading(1000), 99)).status() == 404
+    expect conflict(dyer.weigh(report, handing_to(reading(1000), 3))) == "job_closed"
     for impossible in [reading(0), reading(1000, on: "2027-03-02")] {
-      expect dyer.clerk.post(path, handing_to(impossible, 2)).status() == 400
+      expect dyer.weigh(report, handing_to(impossible, 2)).status() == 400
     }
 
     for kind in ["waste", "panels"] {
@@ -61,26 +61,23 @@ test "a hand-over with several faults is refused for the first" {
   with_server(() => {
     job = mill.knitting_job()
     _ = (job.dispatch(reading(1000)), job.another(), job.another().close())
-    [waste, yarn, rejected] = ["waste", "leftover_yarn", "leftover_yarn"].map(
-      kind => job.report(kind).int_at("id")
-    ) else panic("there are three")
-    _ = job.clerk.post("/reports/{rejected}/reject", `{"reason":"never came"}`)
+    waste = job.report("waste").int_at("id")
+    yarn = job.report("leftover_yarn").int_at("id")
+    rejected = job.report("leftover_yarn").int_at("id")
+    _ = job.reject(rejected)
 
     no_yarn = `{"gross_grams":5000,"packaging_grams":5000,"moisture_percent":0}`
-    expect conflict(job.clerk.post("/reports/{rejected}/weigh", handing_to(no_yarn, 1)))
-      == "not_pending"
-    to_itself = job.clerk.post("/reports/{waste}/weigh", handing_to(no_yarn, 1))
+    expect conflict(job.weigh(rejected, handing_to(no_yarn, 1))) == "not_pending"
+    to_itself = job.weigh(waste, handing_to(no_yarn, 1))
     expect to_itself.status() == 400
     expect to_itself.text_at("error") == "to_job_id can't be the report's own job"
-    expect job.clerk.post("/reports/{waste}/weigh", handing_to(no_yarn, 99)).status() == 404
-    expect conflict(job.clerk.post("/reports/{waste}/weigh", handing_to(no_yarn, 3)))
-      == "job_closed"
-    expect conflict(job.clerk.post("/reports/{waste}/weigh", handing_to(no_yarn, 2))) == "not_yarn"
+    expect job.weigh(waste, handing_to(no_yarn, 99)).status() == 404
+    expect conflict(job.weigh(waste, handing_to(no_yarn, 3))) == "job_closed"
+    expect conflict(job.weigh(waste, handing_to(no_yarn, 2))) == "not_yarn"
 
     too_late = reading(5000, on: "2027-03-02")
-    expect job.clerk.post("/reports/{yarn}/weigh", handing_to(too_late, 2)).status() == 400
-    expect conflict(job.clerk.post("/reports/{yarn}/weigh", handing_to(reading(5000), 2)))
-      == "more_than_held"
+    expect job.weigh(yarn, handing_to(too_late, 2)).status() == 400
+    expect conflict(job.weigh(yarn, handing_to(reading(5000), 2))) == "more_than_held"
   })
 }
 
@@ -90,7 +87,7 @@ test "a workshop can't weigh its own report, or hand its yarn over" {
     _ = dyer.report("processed_yarn")
     weighings = test_db.rows("select * from weighing")
     for body in [reading(1000), handing_to(reading(1000), 2), handing_to(reading(1000), 99)] {
-      expect dyer.workshop.client.post("/reports/1/weigh", body).status() == 403
+      expect dyer.with_clerk(dyer.workshop.client).weigh(1, body).status() == 403
     }
 
     expect test_db.rows("select * from weighing") == weighings
@@ -105,7 +102,7 @@ test "a clerk has to confirm a hand-over of more than is held" {
     expect winder.show().int_at("weighings.size") == 0
 
     confirmed = mill.accepting_surplus(handing_to(reading(88_000), 2))
-    expect dyer.clerk.post("/reports/1/weigh", confirmed).status() == 201
+    expect dyer.weigh(1, confirmed).status() == 201
     expect dyer.show().int_at("balance.surplus") == 2000
     expect winder.show().int_at("balance.held") == 88_000
   })
@@ -115,10 +112,10 @@ test "a retry doesn't hand yarn over twice, even if a reply is lost" {
   with_server(() => {
     (dyer, winder, _) = mill.three_jobs()
     _ = dyer.report("leftover_yarn")
-    (retrying, body) =
-      (dyer.clerk.with_header("idempotency-key", "k"), handing_to(reading(1000), 2))
-    _ = simulate(only: [:lost_reply], () => retrying.post("/reports/1/weigh", body))
-    expect retrying.post("/reports/1/weigh", body).int_at("hand_over.job_id") == 2
+    retrying = dyer.with_clerk(dyer.clerk.with_header("idempotency-key", "k"))
+    body = handing_to(reading(1000), 2)
+    _ = simulate(only: [:lost_reply], () => retrying.weigh(1, body))
+    expect retrying.weigh(1, body).int_at("hand_over.job_id") == 2
     expect dyer.show().int_at("balance.returned") == 1000
     expect winder.show().int_at("balance.sent") == 1000
   })
@@ -191,7 +188,7 @@ test "a clerk has to confirm a void of either half that leaves the next job a su
     _ = first.close()
     for id in [2, 3] { expect conflict(first.void(id)) == "job_closed" }
 
-    _ = admin().post("/jobs/1/reopen", "")
+    _ = first.reopen()
     for id in [2, 3] { expect conflict(first.void(id)) == "more_than_held" }
     expect [first, next].map(job => job.show().int_at("balance.held")) == [0, 100]
     expect mill.report_statuses() == ["weighed", "weighed"]
@@ -210,7 +207,7 @@ test "a hand-over that's weighed anew reaches both jobs, so a knitter who lost n
     _ = knitter.bring_back("panels", reading(95_000, "16"))
     expect conflict(knitter.void(3)) == "job_closed"
 
-    _ = admin().post("/jobs/1/reopen", "")
+    _ = dyer.reopen()
     expect knitter.void(3, mill.confirmed).status() == 200
     expect dyer.show().int_at("balance.held") == 86_000
     expect knitter.show().int_at("balance.sent") == 0
@@ -218,7 +215,7 @@ test "a hand-over that's weighed anew reaches both jobs, so a knitter who lost n
     expect conflict(dyer.void(2)) == "already_voided"
     expect conflict(dyer.close_rejecting(admin())) == "reports_pending"
 
-    expect dyer.clerk.post("/reports/1/weigh", handing_to(reading(95_000, "16"), 3)).status() == 201
+    expect dyer.weigh(1, handing_to(reading(95_000, "16"), 3)).status() == 201
     expect dyer.close().json_at("charge") == "801.00"
     expect knitter.close().json_at("charge") == "0.00"
   })

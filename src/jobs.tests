@@ -1,6 +1,6 @@
 import keys
 import server/scenarios
-import ./mill { admin, with_server }
+import ./mill { admin, conflict, with_server }
 
 with scenarios
 with Keys, keys.KeyChecks = mill.fake_keys()
@@ -9,7 +9,7 @@ test "a job needs an allowance, which only a manager sets" {
   with_server(() => {
     (clerk, _) = (mill.clerk(), mill.workshop("Dyers"))
     job = `{"workshop_id":1,"process":"dyeing","yarn":"2/28 ecru","price_per_dry_kg":150}`
-    expect clerk.post("/jobs", job).text_at("code") == "no_allowance"
+    expect conflict(clerk.post("/jobs", job)) == "no_allowance"
     expect clerk.put("/processes/dyeing", `{"allowance_percent":1.5}`).status() == 403
     expect admin().put("/processes/dyeing", `{"allowance_percent":100.01}`).status() == 400
     expect admin().put("/processes/felting", `{"allowance_percent":1.5}`).status() == 404

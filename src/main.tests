@@ -27,7 +27,7 @@ fn set_up_workshop(name: Str) -> Customer {
   _ = job.bring_back("panels", mill.accepting_surplus(reading(1000, "10")))
   _ = job.bring_back("waste", mill.accepting_surplus(reading(10), false))
   _ = job.close()
-  _ = admin().post("/jobs/{job.id}/reopen", "")
+  _ = job.reopen()
   _ = job.correct(json.object().put("yarn", "navy for {name}").put("price_per_dry_kg", 15).finish())
   _ = job.report("waste")
   _ = job.statement("2027-03")
@@ -106,7 +106,7 @@ test "a workshop can't tell that another was sent yarn, had a weighing voided or
   set_time_limit(5m)
   expect_hidden(rival => {
     _ = rival.dispatch(reading(7000))
-    _ = rival.clerk.post("/weighings/1/void", "")
+    _ = rival.void(1)
     rival.close()
   })
 }
@@ -143,7 +143,7 @@ test "a workshop can't tell which job its yarn came from or went to" {
 
 // One clerk weighs both, since a workshop does see who booked its weighings.
 fn pass_through(from: mill.OpenJob, through: mill.OpenJob, to: mill.OpenJob) -> Reply {
-  _ = (mill.OpenJob { ..from, clerk: through.clerk }).hand_to(through, reading(1000))
+  _ = from.with_clerk(through.clerk).hand_to(through, reading(1000))
   through.hand_to(to, reading(900))
 }
 

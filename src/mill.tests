@@ -24,6 +24,8 @@ pub fn with_token(name: Str, token: Str) -> TestClient {
 
 pub fn admin() -> TestClient { with_token("admin", admin_token) }
 
+// ## People
+
 // `client` has one of the account's tokens.
 pub data Person { id: Int, client: TestClient }
 
@@ -56,6 +58,8 @@ pub fn workshop(name: Str) -> Subcontractor {
   id = admin().post("/workshops", json.object().put("name", name).finish()).int_at("id")
   Subcontractor { id, client: hire(admin(), "workshop", id, name).client }
 }
+
+// ## Jobs
 
 pub data OpenJob { id: Int, clerk: TestClient, workshop: Subcontractor }
 
@@ -101,6 +105,11 @@ pub fn OpenJob.another(self, process: Str = "knitting", price: Str = "150") -> O
   open_job(@clerk, @workshop, process, "grey", price)
 }
 
+// The same job, with `client` to send what its clerk would.
+pub fn OpenJob.with_clerk(self, client: TestClient) -> OpenJob { OpenJob { ..self, clerk: client } }
+
+// ## Requests
+
 // The body of a weighing, with 400 grams of packaging on top of `net_grams`.
 pub fn reading(net_grams: Int, moisture: Str = "0", on: Str? = none) -> Text {
   """
@@ -129,9 +138,17 @@ pub fn OpenJob.report(self, kind: Str) -> Reply {
   @workshop.client.post("/jobs/{@id}/reports", body)
 }
 
+pub fn OpenJob.weigh(self, report_id: Int, body: Str) -> Reply {
+  @clerk.post("/reports/{report_id}/weigh", body)
+}
+
+pub fn OpenJob.reject(self, report_id: Int, reason: Str = "never came") -> Reply {
+  @clerk.post("/reports/{report_id}/reject", json.object().put("reason", reason).finish())
+}
+
 // The workshop reports something, and the clerk weighs it.
 pub fn OpenJob.bring_back(self, kind: Str, body: Str) -> Reply {
-  @clerk.post("/reports/{@report(kind).int_at("id")}/weigh", body)
+  @weigh(@report(kind).int_at("id"), body)
 }
 
 pub fn OpenJob.hand_to(self, next: OpenJob, body: Str, kind: Str = "processed_yarn") -> Reply {
@@ -144,15 +161,32 @@ pub fn OpenJob.void(self, weighing_id: Int, body: Str = "") -> Reply {
   @clerk.post("/weighings/{weighing_id}/void", body)
 }
 
+// The admin sends these two, unless they're `by` someone else.
+pub fn OpenJob.correct(self, body: Str, by: TestClient? = none) -> Reply {
+  (by else admin()).post("/jobs/{@id}/correct", body)
+}
+
+pub fn OpenJob.reopen(self, by: TestClient? = none) -> Reply {
+  (by else admin()).post("/jobs/{@id}/reopen", "")
+}
+
+pub fn OpenJob.close(self, body: Str = "") -> Reply { @clerk.post("/jobs/{@id}/close", body) }
+
+pub fn OpenJob.close_rejecting(self, by: TestClient, reason: Str = "nothing arrived") -> Reply {
+  @with_clerk(by).close(json.object().put("reject_pending", reason).finish())
+}
+
+pub fn OpenJob.statement(self, month: Str) -> Reply {
+  @workshop.client.get("/workshops/{@workshop.id}/statements/{month}")
+}
+
+// ## Reading replies
+
 // The code of a reply that has to be a 409.
 pub fn conflict(reply: Reply) -> Text {
   expect reply.status() == 409
   reply.text_at("code")
 }
-
-pub fn OpenJob.correct(self, body: Str) -> Reply { admin().post("/jobs/{@id}/correct", body) }
-
-pub fn OpenJob.close(self) -> Reply { @clerk.post("/jobs/{@id}/close", "") }
 
 // `job` is the path to a job in the reply, with its dot.
 pub fn yarn_and_price(reply: Reply, job: Str = "") -> Text {
@@ -161,10 +195,6 @@ pub fn yarn_and_price(reply: Reply, job: Str = "") -> Text {
 
 pub fn lost_allowed_charge(closing: Reply) -> Text {
   ["lost_grams", "allowed_grams", "charge"].map(name => closing.json_at(name)).join(" ")
-}
-
-pub fn OpenJob.close_rejecting(self, by: TestClient, reason: Str = "nothing arrived") -> Reply {
-  by.post("/jobs/{@id}/close", json.object().put("reject_pending", reason).finish())
 }
 
 // Each of the mill's reports in order, as its status and any reason for its rejection.
@@ -179,9 +209,7 @@ pub fn report_statuses() -> List<Text> {
   })
 }
 
-pub fn OpenJob.statement(self, month: Str) -> Reply {
-  @workshop.client.get("/workshops/{@workshop.id}/statements/{month}")
-}
+// ## Writing to the database
 
 // Sends a write that no route should make straight to the database.
 pub fn database_refuses(write: Sql, rule: Str) -> Bool {

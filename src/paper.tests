@@ -131,9 +131,8 @@ fn Paper.confirm_if_asked(edit self, send: fn(Bool) -> Reply) -> Reply {
 }
 
 fn Paper.weigh(edit self, report_id: Int, body: Str) -> Reply {
-  @confirm_if_asked(is_accepted => {
-    admin().post("/reports/{report_id}/weigh", mill.accepting_surplus(body, is_accepted))
-  })
+  job = @job.with_clerk(admin())
+  @confirm_if_asked(is_accepted => job.weigh(report_id, mill.accepting_surplus(body, is_accepted)))
 }
 
 fn Paper.bring_back(edit self, kind: Back, parcel: Parcel) {
@@ -148,9 +147,7 @@ fn Paper.bring_back(edit self, kind: Back, parcel: Parcel) {
   @slips.push(Slip { id, back, is_waste: kind is :waste })
 }
 
-fn Paper.reject(self, report_id: Int) {
-  expect @job.clerk.post("/reports/{report_id}/reject", `{"reason":"a slip"}`).status() == 200
-}
+fn Paper.reject(self, report_id: Int) { expect @job.reject(report_id, "a slip").status() == 200 }
 
 fn hand_over(edit papers: [Paper; 3], from: Which, to: Which, parcel: Parcel) {
   if not papers[from].is_open() { return }
@@ -216,7 +213,7 @@ fn Paper.close(edit self) {
 }
 
 fn Paper.reopen(edit self) {
-  reply = admin().post("/jobs/{@job.id}/reopen", "")
+  reply = @job.reopen()
   expect reply.status() == if @is_open() { 409 } else { 200 }
   charge = @charged.take() else return
   @cents.get_or_insert(month_at(reply, "reopened_on"), 0) -= charge

@@ -3,7 +3,7 @@ import keys
 import random
 import server/scenarios { TestClient }
 import ./access { Role }
-import ./mill { OpenJob, admin, reading, with_server }
+import ./mill { OpenJob, admin, conflict, reading, with_server }
 
 with scenarios
 with Keys, keys.KeyChecks = mill.fake_keys()
@@ -44,26 +44,26 @@ fn Desk.report(edit self, job: Which) {
 
 fn Desk.weigh(edit self, job: Which, number: u8) {
   at = @pick(job, "pending", number) else return
-  @reports[at].weighing = admin().post("/reports/{at + 1}/weigh", reading(10)).int_at("id")
+  @reports[at].weighing = @jobs[job].with_clerk(admin()).weigh(at + 1, reading(10)).int_at("id")
   @reports[at].status = "weighed"
 }
 
 fn Desk.void(edit self, job: Which, number: u8) {
   at = @pick(job, "weighed", number) else return
   weighing = @reports[at].weighing else panic("it was weighed")
-  expect admin().post("/weighings/{weighing}/void", "").status()
+  expect @jobs[job].with_clerk(admin()).void(weighing).status()
     == if @is_closed[job] { 409 } else { 200 }
   if not @is_closed[job] { @reports[at].status = "pending" }
 }
 
 fn Desk.reject(edit self, at: Int) {
-  expect admin().post("/reports/{at + 1}/reject", `{"reason":"by hand"}`).status() == 200
+  expect @jobs[@reports[at].job].with_clerk(admin()).reject(at + 1, "by hand").status() == 200
   @reports[at].status = "rejected: by hand"
 }
 
 fn Desk.close(edit self, job: Which) {
   may = not @is_closed[job] and @places(job, "pending").is_empty()
-  expect @manager.post("/jobs/{@jobs[job].id}/close", "").status() == if may { 200 } else { 409 }
+  expect @jobs[job].with_clerk(@manager).close().status() == if may { 200 } else { 409 }
   if may { @is_closed[job] = true }
 }
 
@@ -82,9 +82,9 @@ fn Desk.close_rejecting(edit self, job: Which, role: Role) {
   if role is not :manager {
     expect reply.status() == 403
   } else if @is_closed[job] {
-    expect reply.text_at("code") == "job_closed"
+    expect conflict(reply) == "job_closed"
   } else if pending.any(at => @reports[at].weighing is not none) {
-    expect reply.text_at("code") == "reports_pending"
+    expect conflict(reply) == "reports_pending"
   } else {
     expect reply.status() == 200
     @is_closed[job] = true
@@ -93,8 +93,7 @@ fn Desk.close_rejecting(edit self, job: Which, role: Role) {
 }
 
 fn Desk.reopen(edit self, job: Which) {
-  expect admin().post("/jobs/{@jobs[job].id}/reopen", "").status()
-    == if @is_closed[job] { 200 } else { 409 }
+  expect @jobs[job].reopen().status() == if @is_closed[job] { 200 } else { 409 }
   @is_closed[job] = false
 }
 

@@ -6,7 +6,7 @@ import tasks
 import server/db
 import server/scenarios { Reply, TestClient, day, move_clock, set_peer, wait }
 import server/test_db
-import ./mill { OpenJob, Person, admin, reading, with_server }
+import ./mill { OpenJob, Person, admin, conflict, reading, with_server }
 
 with scenarios
 with Keys, keys.KeyChecks = mill.fake_keys()
@@ -53,11 +53,7 @@ fn race(
     _ = job.dispatch(reading(1000))
     id = prepare(job)
 
-    statuses = overlap(
-      head_start,
-      () => first(job),
-      () => second(OpenJob { ..job, clerk: second_clerk }, id),
-    )
+    statuses = overlap(head_start, () => first(job), () => second(job.with_clerk(second_clerk), id))
 
     shown = job.show()
     charges =
@@ -71,7 +67,7 @@ fn race(
 }
 
 fn close(job: OpenJob) -> Int { job.close().status() }
-fn reopen(job: OpenJob) -> Int { admin().post("/jobs/{job.id}/reopen", "").status() }
+fn reopen(job: OpenJob) -> Int { job.reopen().status() }
 
 test "a closing and a dispatch" {
   with_server(() => {
@@ -94,7 +90,7 @@ test "a closing and the weighing of the last report" {
     expect race(
       job => job.report("panels").int_at("id"),
       close,
-      (job, id) => job.clerk.post("/reports/{id}/weigh", reading(900)).status(),
+      (job, id) => job.weigh(id, reading(900)).status(),
     ) == ["(200, 201) closed lost 100 charged [12.00]", "(409, 201) open lost 0 charged []"]
   })
 }
@@ -104,7 +100,7 @@ test "a closing and the rejection of the last report" {
     expect race(
       job => job.report("panels").int_at("id"),
       close,
-      (job, id) => job.clerk.post("/reports/{id}/reject", `{"reason":"never came"}`).status(),
+      (job, id) => job.reject(id).status(),
     ) == ["(200, 200) closed lost 1000 charged [147.00]", "(409, 200) open lost 0 charged []"]
   })
 }
@@ -128,7 +124,7 @@ test "a void of a dispatch, and a return that needs that dispatch" {
     expect race(
       job => job.report("panels").int_at("id"),
       job => job.void(job.show().int_at("weighings.0.id")).status(),
-      (job, id) => job.clerk.post("/reports/{id}/weigh", reading(900)).status(),
+      (job, id) => job.weigh(id, reading(900)).status(),
     ) == ["(200, 409) open lost 0 charged []", "(409, 201) open lost 0 charged []"]
   })
 }
@@ -138,7 +134,7 @@ test "a closing and a void" {
     expect race(
       job => job.dispatch(reading(1000)).int_at("id"),
       close,
-      (job, id) => job.clerk.post("/weighings/{id}/void", "").status(),
+      (job, id) => job.void(id).status(),
     )
       == [
         "(200, 200) closed lost 1000 charged [147.00]",
@@ -186,7 +182,7 @@ test "when one manager corrects the price and another the yarn, both corrections
       expect overlap(
         head_start,
         () => correct_price(job),
-        () => manager.post("/jobs/{job.id}/correct", `{"yarn":"navy"}`).status(),
+        () => job.correct(`{"yarn":"navy"}`, by: manager).status(),
       ) == (200, 200)
 
       page = job.show()
@@ -203,7 +199,7 @@ test "a report that's filed as a manager closes the job is either rejected or re
   with_server(() => {
     expect race(job => job.report("waste").status(), close_rejecting, (job, _) => {
       filed = job.report("panels")
-      expect filed.status() == 201 or filed.text_at("code") == "job_closed"
+      expect filed.status() == 201 or conflict(filed) == "job_closed"
       filed.status()
     })
       == [
@@ -220,7 +216,7 @@ test "a report that's weighed as a manager closes the job either counts or is re
     expect race(
       job => job.report("panels").int_at("id"),
       close_rejecting,
-      (job, id) => job.clerk.post("/reports/{id}/weigh", reading(900)).status(),
+      (job, id) => job.weigh(id, reading(900)).status(),
     )
       == [
         "(200, 201) closed lost 100 charged [12.00]",
@@ -234,7 +230,7 @@ test "a return that's voided as a manager closes the job either counts or stops 
     expect race(
       job => job.bring_back("panels", reading(900)).int_at("id"),
       close_rejecting,
-      (job, id) => job.clerk.post("/weighings/{id}/void", "").status(),
+      (job, id) => job.void(id).status(),
     ) == ["(200, 409) closed lost 100 charged [12.00]", "(409, 200) open lost 0 charged []"]
   })
 }
@@ -268,13 +264,15 @@ test "a workshop can't hold off a closing by filing reports without a pause" {
 // ## Hand-overs
 
 // `from` was sent 1,000 g, and has reported yarn.
-data Route { from: OpenJob, to: OpenJob, report_id: Int, clerk: TestClient }
+data Route { from: OpenJob, to: OpenJob, report_id: Int }
 
 fn Route.weigh(self) -> Reply {
-  @clerk.post("/reports/{@report_id}/weigh", mill.handing_to(reading(900), @to.id))
+  @from.weigh(@report_id, mill.handing_to(reading(900), @to.id))
 }
 
-fn Route.post(self, path: Str) -> Int { @clerk.post(path, "").status() }
+fn Route.with_clerk(self, clerk: TestClient) -> Route {
+  Route { ..self, from: @from.with_clerk(clerk), to: @to.with_clerk(clerk) }
+}
 
 // Like `race`, on two new jobs at different workshops. Both requests are given what `prepare`
 // returned. An outcome has the grams that each job holds or has lost, and what they were charged.
@@ -288,18 +286,12 @@ fn race_on_route(
   for head_start in -2 * max_head_start..=2 * max_head_start {
     (from, to) = (dyers.another(), knitters.another())
     _ = from.dispatch(reading(1000))
-    route = Route {
-      from,
-      to,
-      report_id: from.report("processed_yarn").int_at("id"),
-      clerk: from.clerk,
-    }
-
+    route = Route { from, to, report_id: from.report("processed_yarn").int_at("id") }
     id = prepare(route)
     statuses = overlap(
       head_start,
-      () => first(route, id),
-      () => second(Route { ..route, clerk: to.clerk }, id),
+      () => first(route.with_clerk(from.clerk), id),
+      () => second(route.with_clerk(to.clerk), id),
     )
 
     pages = [from.show(), to.show()]
@@ -317,7 +309,7 @@ fn hand_over(route: Route, _: Int) -> Int { route.weigh().status() }
 
 test "a hand-over and the closing of the job that it's to" {
   with_server(() => {
-    expect race_on_route(_ => 0, hand_over, (route, _) => route.post("/jobs/{route.to.id}/close"))
+    expect race_on_route(_ => 0, hand_over, (route, _) => close(route.to))
       == ["(201, 200) out [100, 900] charged [132.30]", "(409, 200) out [1000, 0] charged [0.00]"]
   })
 }
@@ -327,7 +319,7 @@ test "a hand-over and a plain weighing of the same report" {
     expect race_on_route(
       _ => 0,
       hand_over,
-      (route, _) => route.clerk.post("/reports/{route.report_id}/weigh", reading(800)).status(),
+      (route, _) => route.from.weigh(route.report_id, reading(800)).status(),
     ) == ["(201, 409) out [100, 900] charged []", "(409, 201) out [200, 0] charged []"]
   })
 }
@@ -339,7 +331,7 @@ test "two hand-overs in opposite directions" {
       hand_over,
       (route, id) => {
         body = mill.accepting_surplus(mill.handing_to(reading(50), route.from.id))
-        route.clerk.post("/reports/{id}/weigh", body).status()
+        route.to.weigh(id, body).status()
       },
     ) == ["(201, 201) out [150, 850] charged []"]
   })
@@ -349,8 +341,8 @@ test "the void of a hand-over's return and the closing of the other job" {
   with_server(() => {
     expect race_on_route(
       route => route.weigh().int_at("id"),
-      (route, id) => route.post("/weighings/{id}/void"),
-      (route, _) => route.post("/jobs/{route.to.id}/close"),
+      (route, id) => route.from.void(id).status(),
+      (route, _) => close(route.to),
     ) == ["(200, 200) out [1000, 0] charged [0.00]", "(409, 200) out [100, 900] charged [132.30]"]
   })
 }
@@ -359,7 +351,7 @@ test "the void of a hand-over's dispatch and the closing of the other job" {
   with_server(() => {
     expect race_on_route(
       route => route.weigh().int_at("hand_over.weighing_id"),
-      (route, id) => route.post("/weighings/{id}/void"),
+      (route, id) => route.from.void(id).status(),
       (route, _) => close_rejecting(route.from),
     ) == ["(200, 409) out [1000, 0] charged []", "(409, 200) out [100, 900] charged [12.00]"]
   })
@@ -369,8 +361,8 @@ test "the voids of both halves" {
   with_server(() => {
     expect race_on_route(
       route => route.weigh().int_at("id"),
-      (route, id) => route.post("/weighings/{id}/void"),
-      (route, id) => route.post("/weighings/{id + 1}/void"),
+      (route, id) => route.from.void(id).status(),
+      (route, id) => route.to.void(id + 1).status(),
     ) == ["(200, 409) out [1000, 0] charged []", "(409, 200) out [1000, 0] charged []"]
   })
 }
@@ -434,7 +426,7 @@ test "both halves go into the next month if the second's becomes final as they'r
       () => hold_open("lock table weighing in exclusive mode"),
       () => {
         wait(round_trip * 20)
-        dyer.clerk.post("/reports/1/weigh", mill.handing_to(reading(1000), winder.id))
+        dyer.weigh(1, mill.handing_to(reading(1000), winder.id))
       },
       () => read_march_in_april(winder),
     )
@@ -592,9 +584,8 @@ test "once a manager's token has been revoked, nothing more is saved with one th
   set_time_limit(5m)
   with_server(() => {
     job = mill.knitting_job()
-    expect race_dismissal(
-      (_, clerk) => OpenJob { ..job, clerk: clerk.client }.dispatch(reading(10))
-    ) == [201, 401]
+    expect race_dismissal((_, clerk) => job.with_clerk(clerk.client).dispatch(reading(10)))
+      == [201, 401]
   })
 }
 

@@ -1,6 +1,6 @@
 import keys
 import server/scenarios
-import ./mill { reading, with_server }
+import ./mill { conflict, reading, with_server }
 
 with scenarios
 with Keys, keys.KeyChecks = mill.fake_keys()
@@ -37,10 +37,10 @@ test "a report is of goods or waste, and only panels are counted" {
 test "a clerk rejects a report once, and the workshop sees why" {
   with_server(() => {
     job = mill.knitting_job()
-    (path, body) = ("/reports/{job.report("waste").int_at("id")}/reject", `{"reason":"never came"}`)
-    expect job.workshop.client.post(path, body).status() == 403
-    expect job.clerk.post(path, body).text_at("status") == "rejected"
-    expect job.clerk.post(path, body).text_at("code") == "not_pending"
+    report = job.report("waste").int_at("id")
+    expect job.with_clerk(job.workshop.client).reject(report).status() == 403
+    expect job.reject(report).text_at("status") == "rejected"
+    expect conflict(job.reject(report)) == "not_pending"
     expect job.clerk.get("/reports?status=pending").int_at("items.size") == 0
     expect job.workshop.client.get("/reports").text_at("items.0.rejection_reason") == "never came"
   })

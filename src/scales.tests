@@ -12,7 +12,7 @@ test "a dispatch is held by the workshop, in dry grams" {
     expect job.dispatch(reading(10_000, "15")).int_at("dry_grams") == 8500
     expect job.show().json_at("balance")
       == `{"sent":8500,"returned":0,"held":8500,"waste":0,"lost":0,"surplus":0}`
-    expect job.workshop.client.post("/jobs/{job.id}/dispatches", reading(10)).status() == 403
+    expect job.with_clerk(job.workshop.client).dispatch(reading(10)).status() == 403
     expect mill.workshop("Others").client.get("/jobs/{job.id}").status() == 404
   })
 }
@@ -50,7 +50,7 @@ test "the day is the mill's own" {
 test "a retry doesn't book a dispatch twice, even if a reply is lost" {
   with_server(() => {
     job = mill.knitting_job()
-    retried = mill.OpenJob { ..job, clerk: job.clerk.with_header("idempotency-key", "k") }
+    retried = job.with_clerk(job.clerk.with_header("idempotency-key", "k"))
     _ = simulate(only: [:lost_reply], () => retried.dispatch(reading(1000)))
     expect retried.dispatch(reading(1000)).status() == 201
     expect job.show().int_at("balance.sent") == 1000
@@ -83,12 +83,12 @@ test "a clerk has to confirm a return of more than is held, unless rounding expl
     job = mill.knitting_job()
     _ = job.dispatch(reading(1001, "12.5"))
     expect job.bring_back("leftover_yarn", reading(1001, "12.5")).status() == 201
-    expect job.bring_back("waste", reading(20)).text_at("code") == "more_than_held"
+    expect conflict(job.bring_back("waste", reading(20))) == "more_than_held"
     expect job.show().int_at("balance.surplus") == 1
 
     confirmed = `{"gross_grams":20,"packaging_grams":0,"moisture_percent":0,"accept_surplus":true}`
-    expect job.workshop.client.post("/reports/2/weigh", confirmed).status() == 403
-    expect job.clerk.post("/reports/2/weigh", confirmed).status() == 201
+    expect job.with_clerk(job.workshop.client).weigh(2, confirmed).status() == 403
+    expect job.weigh(2, confirmed).status() == 201
     expect job.show().int_at("balance.surplus") == 21
   })
 }
@@ -102,7 +102,7 @@ test "the room for rounding can't be used again by each return" {
     expect job.bring_back("waste", reading(20)).status() == 409
 
     // With this one, there are 23 weighings.
-    expect job.bring_back("waste", reading(4)).text_at("code") == "more_than_held"
+    expect conflict(job.bring_back("waste", reading(4))) == "more_than_held"
     expect job.bring_back("waste", reading(3)).status() == 201
   })
 }
@@ -116,8 +116,8 @@ test "a refusal for a surplus gives the grams, whether it's of a return or of a 
     expect too_much.text_at("error") == "that's 1003 dry grams, and only 1000 are held"
 
     null_for_a_return = reading(900).replace(`}`, `,"accept_surplus":null}`)
-    expect job.clerk.post("/reports/1/weigh", null_for_a_return).status() == 400
-    expect job.clerk.post("/reports/1/weigh", reading(1002)).status() == 201
+    expect job.weigh(1, null_for_a_return).status() == 400
+    expect job.weigh(1, reading(1002)).status() == 201
 
     voided = job.void(1, `{"accept_surplus":null}`)
     expect conflict(voided) == "more_than_held"
@@ -134,7 +134,7 @@ test "when two clerks weigh one report at once, it counts once" {
     job = mill.knitting_job()
     _ = job.dispatch(reading(1000))
     (clerks, id) = ([job.clerk, mill.clerk()], job.report("panels").int_at("id"))
-    statuses = tasks.map_index(2, i => clerks[i].post("/reports/{id}/weigh", reading(300)).status())
+    statuses = tasks.map_index(2, i => job.with_clerk(clerks[i]).weigh(id, reading(300)).status())
     expect statuses.sorted() == [201, 409]
     expect job.show().int_at("balance.returned") == 300
   })

@@ -1,6 +1,6 @@
 import keys
 import server/scenarios { day, kill, move_clock, start }
-import ./mill { admin, reading, with_server }
+import ./mill { reading, with_server }
 
 with scenarios
 with Keys, keys.KeyChecks = mill.fake_keys()
@@ -36,8 +36,8 @@ test "a reopening, a void and a late entry leave a finished month as it was" {
     expect march.json_at("is_final") == "true" and march.json_at("amount_due") == "147.00"
     expect job.statement("2027-04").int_at("jobs.size") == 0
 
-    _ = admin().post("/jobs/1/reopen", "")
-    _ = job.clerk.post("/weighings/1/void", "")
+    _ = job.reopen()
+    _ = job.void(1)
     _ = job.dispatch(reading(100, on: "2027-03-01"))
     expect job.statement("2027-03").body == march.body
     april = job.statement("2027-04")
@@ -128,7 +128,7 @@ test "a line lists just the closings that were booked or reopened in its month" 
     for _ in 0..2 {
       _ = job.close()
       move_clock(day * 31)
-      _ = admin().post("/jobs/1/reopen", "")
+      _ = job.reopen()
     }
 
     listed = ["2027-03", "2027-04", "2027-05"].map(month => {

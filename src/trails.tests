@@ -116,7 +116,7 @@ test "a voided hand-over joins nothing, and a reopened closing charges nothing" 
     _ = knitter.close()
     expect column(dyer.trail(), "id") == [1, 3] and dyer.trail().json_at("charge") == "598.50"
 
-    _ = admin().post("/jobs/3/reopen", "")
+    _ = knitter.reopen()
     expect dyer.trail().json_at("charge") == "0.00"
     _ = knitter.void(3, mill.confirmed)
     for job in [dyer, knitter] {

@@ -1,6 +1,6 @@
 import keys
 import server/scenarios
-import ./mill { OpenJob, admin, conflict, lost_allowed_charge, reading, with_server }
+import ./mill { OpenJob, conflict, lost_allowed_charge, reading, with_server }
 
 with scenarios
 with Keys, keys.KeyChecks = mill.fake_keys()
@@ -11,9 +11,9 @@ test "when a dispatch is voided, its returns move to the next oldest" {
     _ = job.dispatch(reading(9000))
     _ = job.dispatch(reading(900))
     _ = job.bring_back("panels", reading(300))
-    expect job.workshop.client.post("/weighings/1/void", "").status() == 403
-    expect job.clerk.post("/weighings/1/void", "").text_at("voided_on") == "2027-03-01"
-    expect job.clerk.post("/weighings/1/void", "").text_at("code") == "already_voided"
+    expect job.with_clerk(job.workshop.client).void(1).status() == 403
+    expect job.void(1).text_at("voided_on") == "2027-03-01"
+    expect conflict(job.void(1)) == "already_voided"
 
     shown = job.show()
     expect shown.int_at("balance.sent") == 900 and shown.int_at("dispatches.0.held") == 600
@@ -26,11 +26,11 @@ test "a voided return has to be weighed again before the job closes" {
     job = mill.knitting_job()
     _ = job.dispatch(reading(1000))
     _ = job.bring_back("panels", reading(99))
-    _ = job.clerk.post("/weighings/2/void", "")
-    expect job.close().text_at("code") == "reports_pending"
-    expect job.clerk.post("/reports/1/weigh", reading(990)).status() == 201
+    _ = job.void(2)
+    expect conflict(job.close()) == "reports_pending"
+    expect job.weigh(1, reading(990)).status() == 201
     expect job.close().int_at("lost_grams") == 10
-    expect job.clerk.post("/weighings/3/void", "").text_at("code") == "job_closed"
+    expect conflict(job.void(3)) == "job_closed"
   })
 }
 
@@ -40,7 +40,7 @@ test "a void is refused for a closed job before it's refused as a repeat" {
     _ = (job.dispatch(reading(1000)), job.void(1))
     expect job.close().json_at("charge") == "0.00"
     expect conflict(job.void(1)) == "job_closed"
-    _ = admin().post("/jobs/1/reopen", "")
+    _ = job.reopen()
     expect conflict(job.void(1)) == "already_voided"
   })
 }
@@ -87,7 +87,7 @@ test "a void's body has accept_surplus, and nothing else" {
     }
 
     expect job.clerk.post("/weighings/1/void", "accept_surplus=true", :form).status() == 400
-    expect job.workshop.client.post("/weighings/1/void", mill.confirmed).status() == 403
+    expect job.with_clerk(job.workshop.client).void(1, mill.confirmed).status() == 403
     expect job.show().int_at("balance.held") == 1400
   })
 }
