@@ -16,14 +16,14 @@ const round_trip = 10ms
 // More round trips than a request makes.
 const max_head_start = 16
 
-// Gives `first` a head start, in half round trips, which may be negative. Returns both statuses.
-fn overlap(
+// Gives `first` a head start, in half round trips, which may be negative. Returns both results.
+fn overlap<A: Owned, B: Owned>(
   head_start: Int,
-  first: concurrent fn() -> Int,
-  second: concurrent fn() -> Int,
-) -> (Int, Int) {
+  first: concurrent fn() -> A,
+  second: concurrent fn() -> B,
+) -> (A, B) {
   set_peer("sql", :slow(round_trip))
-  statuses = tasks.all(
+  results = tasks.all(
     () => {
       wait(round_trip / 2 * max(-head_start, 0))
       first()
@@ -34,7 +34,7 @@ fn overlap(
     },
   )
   set_peer("sql", :ok)
-  statuses
+  results
 }
 
 // Runs `first` and `second` together on a new job for each head start, in half round trips.
@@ -474,29 +474,46 @@ test "a correction that had only chosen its date goes into the next month" {
 
 // ## A write and the end of its token
 
-// Returns each kind of write as its method, path and body, with new rows for it to act on.
-fn every_write(model: OpenJob, account_id: Int) -> List<(Text, Text, Text)> {
+type Write =
+  | add_account
+  | make_token
+  | add_workshop
+  | set_allowance
+  | open_job
+  | dispatch
+  | report
+  | weigh
+  | reject
+  | void
+  | close
+  | reopen
+  | correct
+  | make_month_final
+
+// Returns its method, path and body, with new rows for it to act on.
+fn Write.request(self, model: OpenJob, account_id: Int) -> (Text, Text, Text) {
   (open, empty, closed) = (model.another(), model.another(), model.another())
   (weighing, report) =
     (open.dispatch(reading(1000)).int_at("id"), open.report("waste").int_at("id"))
   _ = closed.close()
   unread = admin().post("/workshops", "\{\"name\":\"Unread by {account_id}\"\}").int_at("id")
-  [
-    ("POST", "/accounts", `{"name":"Eve","role":"clerk"}`),
-    ("POST", "/accounts/{account_id}/token", ""),
-    ("POST", "/workshops", "\{\"name\":\"No. {account_id}\"\}"),
-    ("PUT", "/processes/dyeing", "\{\"allowance_percent\":{account_id % 100}\}"),
-    ("POST", "/jobs", `{"workshop_id":1,"process":"knitting","yarn":"grey","price_per_dry_kg":1}`),
-    ("POST", "/jobs/{open.id}/dispatches", reading(10)),
-    ("POST", "/jobs/{open.id}/reports", `{"kind":"waste"}`),
-    ("POST", "/reports/{report}/weigh", reading(10)),
-    ("POST", "/reports/{report}/reject", `{"reason":"never came"}`),
-    ("POST", "/weighings/{weighing}/void", ""),
-    ("POST", "/jobs/{empty.id}/close", ""),
-    ("POST", "/jobs/{closed.id}/reopen", ""),
-    ("POST", "/jobs/{open.id}/correct", `{"yarn":"navy"}`),
-    ("GET", "/workshops/{unread}/statements/2027-01", ""),  // This makes the month final.
-  ]
+  match self {
+    :add_account => ("POST", "/accounts", `{"name":"Eve","role":"clerk"}`)
+    :make_token => ("POST", "/accounts/{account_id}/token", "")
+    :add_workshop => ("POST", "/workshops", "\{\"name\":\"No. {account_id}\"\}")
+    :set_allowance => ("PUT", "/processes/dyeing", "\{\"allowance_percent\":{account_id % 100}\}")
+    :open_job =>
+      ("POST", "/jobs", `{"workshop_id":1,"process":"knitting","yarn":"grey","price_per_dry_kg":1}`)
+    :dispatch => ("POST", "/jobs/{open.id}/dispatches", reading(10))
+    :report => ("POST", "/jobs/{open.id}/reports", `{"kind":"waste"}`)
+    :weigh => ("POST", "/reports/{report}/weigh", reading(10))
+    :reject => ("POST", "/reports/{report}/reject", `{"reason":"never came"}`)
+    :void => ("POST", "/weighings/{weighing}/void", "")
+    :close => ("POST", "/jobs/{empty.id}/close", "")
+    :reopen => ("POST", "/jobs/{closed.id}/reopen", "")
+    :correct => ("POST", "/jobs/{open.id}/correct", `{"yarn":"navy"}`)
+    :make_month_final => ("GET", "/workshops/{unread}/statements/2027-01", "")
+  }
 }
 
 fn saved_rows() -> List<List<Text?>> {
@@ -513,34 +530,39 @@ fn saved_rows() -> List<List<Text?>> {
     """)
 }
 
+// Returns the reply to `request`, which mustn't save anything once `end_token` has returned.
+fn overlap_token_end(
+  head_start: Int,
+  request: concurrent fn() -> Reply,
+  end_token: concurrent fn(),
+) -> Reply {
+  (reply, rows_then) = overlap(head_start, request, () => {
+    end_token()
+    saved_rows()
+  })
+
+  expect saved_rows() == rows_then
+  reply
+}
+
 test "once a token has been revoked or replaced, nothing more is saved in its name" {
   set_time_limit(5m)
   with_server(() => {
-    (model, which) = (mill.knitting_job(), each(0..14))
+    (model, write) = (mill.knitting_job(), each(Write.all))
     var outcomes = List<Text>()
-    for head_start in -4..=max_head_start {
-      dismissed = mill.manager()
-      accounts = admin().get("/accounts?limit=100")
-      id = accounts.int_at("items.{accounts.int_at("items.size") - 1}.id")
-      (method, path, body) = every_write(model, id)[which]
-
-      set_peer("sql", :slow(round_trip))
-      (status, rows_then) = tasks.all(
+    for round_trips in -4..=max_head_start {
+      manager = mill.hire(admin(), "manager")
+      (method, path, body) = write.request(model, manager.id)
+      ending = if round_trips % 2 == 0 { "DELETE" } else { "POST" }
+      reply = overlap_token_end(
+        2 * round_trips,
+        () => manager.client.call(method, path, body),
         () => {
-          wait(round_trip * max(-head_start, 0))
-          dismissed.call(method, path, body).status()
-        },
-        () => {
-          wait(round_trip * max(head_start, 0))
-          ending = if head_start % 2 == 0 { "DELETE" } else { "POST" }
-          expect admin().call(ending, "/accounts/{id}/token", "").status() is 201 | 204
-          saved_rows()
+          expect admin().call(ending, "/accounts/{manager.id}/token", "").status() is 201 | 204
         },
       )
-      set_peer("sql", :ok)
 
-      expect saved_rows() == rows_then
-      outcomes.push_unique(if status is 200 | 201 { "saved" } else { "{status}" })
+      outcomes.push_unique(if reply.status() is 200 | 201 { "saved" } else { "{reply.status()}" })
     }
 
     expect outcomes == ["401", "saved"]
@@ -554,22 +576,14 @@ fn race_dismissal(request: concurrent fn(Person, Person) -> Reply) -> List<Int> 
   for head_start in -max_head_start..=2 * max_head_start {
     manager = mill.hire(admin(), "manager")
     clerk = mill.hire(manager.client, "clerk")
-
-    set_peer("sql", :slow(round_trip))
-    (reply, rows_then) = tasks.all(
+    reply = overlap_token_end(
+      head_start,
+      () => request(manager, clerk),
       () => {
-        wait(round_trip / 2 * max(-head_start, 0))
-        request(manager, clerk)
-      },
-      () => {
-        wait(round_trip / 2 * max(head_start, 0))
         expect admin().delete("/accounts/{manager.id}/token").status() == 204
-        saved_rows()
       },
     )
-    set_peer("sql", :ok)
 
-    expect saved_rows() == rows_then
     if reply.contains("\"token\":") {
       expect mill.holder(0, reply).client.get("/workshops").status() == 401
     }
