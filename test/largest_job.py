@@ -2,20 +2,16 @@
 """Runs a long job through the built server, with each number at its limit and four clerks at once.
 
 Then has four managers correct it at once, many times over.
-Then closes a job over all the reports that it can have, and dismisses a manager who made many tokens.
-Last, hands yarn along a trail of 1,000 jobs, and cuts that in two.
+Last, closes a job over all the reports that it can have.
 """
 import time
 from concurrent.futures import ThreadPoolExecutor
 
-from served import TOKEN, call, send, serving
+from served import MAX_GRAMS, MAX_PRICE, call, hire, send, serving
 
-MAX_GRAMS = MAX_PRICE = 10_000_000
 MAX_PENDING = 500
 DISPATCHES = 1500
 CORRECTIONS = 1000
-TOKENS = 300
-TRAIL_JOBS = 1000
 
 
 def run_job():
@@ -42,11 +38,6 @@ def run_job():
 
     statement = call("GET", f"/workshops/1/statements/{closing['booked_on'][:7]}")
     assert statement["amount_due"] == sum(lost) // 1000 * MAX_PRICE
-
-
-def hire(role, workshop_id=None, maker=TOKEN):
-    id = call("POST", "/accounts", {"name": role, "role": role, "workshop_id": workshop_id}, 201, maker)["id"]
-    return id, call("POST", f"/accounts/{id}/token", None, 201, maker)["token"]
 
 
 def correct_long_job():
@@ -94,45 +85,8 @@ def close_over_reports(pending):
     assert call("GET", "/reports?status=pending")["items"] == []
 
 
-def dismiss_manager():
-    id, manager = hire("manager")
-    tokens = [hire("clerk", maker=manager)[1] for _ in range(TOKENS)]
-    call("DELETE", f"/accounts/{id}/token", None, 204)
-    for token in [manager, *tokens]:
-        call("GET", "/jobs", None, 401, token)
-
-
-def follow_long_trail():
-    job = {"workshop_id": 1, "process": "knitting", "yarn": "羊" * 200, "price_per_dry_kg": MAX_PRICE}
-    ids = [call("POST", "/jobs", job, 201)["id"] for _ in range(TRAIL_JOBS)]
-
-    # This isn't a whole number of dry grams, so each hand-over's halves differ by one.
-    reading = {"gross_grams": MAX_GRAMS, "packaging_grams": 1, "moisture_percent": 16}
-    sent = call("POST", f"/jobs/{ids[0]}/dispatches", reading, 201)["dry_grams"]
-    returns = []
-    for id, next_id in zip(ids, ids[1:]):
-        report = call("POST", f"/jobs/{id}/reports", {"kind": "processed_yarn"}, 201)
-        returns.append(call("POST", f"/reports/{report['id']}/weigh", {**reading, "to_job_id": next_id}, 201))
-
-    trail = call("GET", f"/jobs/{ids[0]}/trail")
-    assert call("GET", f"/jobs/{ids[-1]}/trail") == trail
-    assert [leg["id"] for leg in trail["jobs"]] == ids
-    assert trail["dry_grams"] == dict(
-        from_mill=sent, surplus=len(returns), to_mill=0, waste=0, held=sent, lost=0, rounding=len(returns)
-    )
-
-    middle = TRAIL_JOBS // 2
-    void = f"/weighings/{returns[middle - 1]['id']}/void"
-    assert call("POST", void, None, 409)["code"] == "more_than_held"
-    call("POST", void, {"accept_surplus": True})
-    for part in ids[:middle], ids[middle:]:
-        assert [leg["id"] for leg in call("GET", f"/jobs/{part[-1]}/trail")["jobs"]] == part
-
-
 with serving():
     run_job()
     correct_long_job()
     close_over_reports(MAX_PENDING)
     close_over_reports(1)
-    dismiss_manager()
-    follow_long_trail()

@@ -9,6 +9,7 @@ from contextlib import contextmanager
 from decimal import Decimal
 
 TOKEN = "the-admin-token-for-this-script"
+MAX_GRAMS = MAX_PRICE = 10_000_000
 
 
 def fetch(method, path, body=None, token=TOKEN):
@@ -35,6 +36,12 @@ def call(method, path, body=None, status=200, token=TOKEN):
     actual, reply = send(method, path, body, token)
     assert actual == status, (method, path, actual, reply)
     return reply
+
+
+def hire(role, workshop_id=None, maker=TOKEN):
+    """Adds an account, and returns its id and its token."""
+    id = call("POST", "/accounts", {"name": role, "role": role, "workshop_id": workshop_id}, 201, maker)["id"]
+    return id, call("POST", f"/accounts/{id}/token", None, 201, maker)["token"]
 
 
 def wait_until_up():
