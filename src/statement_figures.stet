@@ -102,6 +102,10 @@ pub proof fn depends_only_on_own_past(
         later.book_of(own[at].id.value),
         days,
       )
+
+      prove later_own[at] == own[at]
+      prove later_lines[at].job == line.job
+      prove later_lines[at].activity.value == line.activity.value
     }
 
     spec added = later_lines[own.size..]
